@@ -1,0 +1,3 @@
+# trackcheck
+
+A Stet package that draws a railway diagram and independently checks the finished pixels.

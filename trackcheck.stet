@@ -1,0 +1,3 @@
+// Draws a railway diagram, and independently checks the finished pixels.
+
+pub module
