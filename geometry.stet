@@ -1,0 +1,45 @@
+// Rectangles of pixels. x grows to the right, and y grows downward.
+
+// Display modes give their sizes in 16 bits.
+pub type Extent = Int where 1 <= it <= 65_535
+pub type Coordinate = Int where -65_535 <= it <= 65_535
+
+pub data Rect { x: Coordinate, y: Coordinate, width: Extent, height: Extent }
+
+pub fn Rect.new(x: Coordinate, y: Coordinate, width: Extent, height: Extent) -> Rect {
+  Rect { x, y, width, height }
+}
+
+// The first column that's past the rectangle.
+pub fn Rect.right(self) -> Int { @x + @width }
+
+// The first row that's below the rectangle.
+pub fn Rect.bottom(self) -> Int { @y + @height }
+
+pub fn Rect.has(self, x: Int, y: Int) -> Bool { @x <= x < @right() and @y <= y < @bottom() }
+
+pub fn Rect.contains(self, other: Rect) -> Bool {
+  @has(other.x, other.y) and @has(other.right() - 1, other.bottom() - 1)
+}
+
+pub fn Rect.overlaps(self, other: Rect) -> Bool {
+  claim result or every x: Int, y: Int { not (@has(x, y) and other.has(x, y)) }
+
+  @x < other.right() and other.x < @right() and @y < other.bottom() and other.y < @bottom()
+}
+
+pub fn Rect.intersection(self, other: Rect) -> Rect? {
+  claim every x: Int, y: Int {
+    (result is some(common) and common.has(x, y)) == (@has(x, y) and other.has(x, y))
+  }
+
+  if not @overlaps(other) { return none }
+  left = max(@x, other.x)
+  top = max(@y, other.y)
+  Rect(left, top, min(@right(), other.right()) - left, min(@bottom(), other.bottom()) - top)
+}
+
+expect Rect(0, 0, 4, 4).intersection(Rect(-2, 3, 5, 9)) == Rect(0, 3, 3, 1)
+expect not Rect(0, 0, 4, 4).overlaps(Rect(4, 0, 4, 4))
+expect Rect(0, 0, 4, 4).contains(Rect(1, 1, 3, 3))
+expect not Rect(0, 0, 4, 4).contains(Rect(1, 1, 3, 4))
