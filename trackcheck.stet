@@ -4,7 +4,10 @@ pub module
 
 import ./colors
 import ./geometry
+import ./pictures
 import ./screens
+import ./signaling
+import ./symbol_set
 
 pub type Extent = geometry.Extent
 pub type Coordinate = geometry.Coordinate
@@ -12,3 +15,13 @@ pub type Rect = geometry.Rect
 pub type Color = colors.Color
 pub type Format = colors.Format
 pub type Screen = screens.Screen
+
+pub type Occupancy = signaling.Occupancy
+pub type Position = signaling.Position
+pub type Aspect = signaling.Aspect
+pub type State = signaling.State
+
+pub type Picture = pictures.Picture
+pub type Face = symbol_set.Face
+pub type Symbol = symbol_set.Symbol
+pub type SymbolError = symbol_set.SymbolError

@@ -1,0 +1,47 @@
+// Small opaque images, and the unknown pattern.
+
+import ./colors { Color }
+import ./geometry { Extent }
+
+// The pixels are in rows, from the top down.
+pub data Picture { width: Extent, height: Extent, pixels: List<Color> }
+  where pixels.size == width * height
+
+// Asks `color_at` for the color at each x and y.
+pub fn Picture.new(width: Extent, height: Extent, color_at: fn(Int, Int) -> Color) -> Picture {
+  Picture {
+    width,
+    height,
+    pixels: List.filled_by(width * height, i => color_at(i % width, i / width)),
+  }
+}
+
+pub fn Picture.at(self, x: Int, y: Int) -> Color {
+  require 0 <= x < @width, 0 <= y < @height
+
+  @pixels[y * @width + x]
+}
+
+// Swaps left and right.
+pub fn Picture.mirrored(self) -> Picture {
+  Picture(@width, @height, (x, y) => @at(@width - 1 - x, y))
+}
+
+// Swaps top and bottom.
+pub fn Picture.flipped(self) -> Picture {
+  Picture(@width, @height, (x, y) => @at(x, @height - 1 - y))
+}
+
+// The pattern that covers a failed symbol is a checkerboard of magenta and white. x and y count
+// from the symbol's corner, so the pattern that setup compares with its states is the one that's
+// drawn.
+pub fn unknown_color(x: Int, y: Int) -> Color {
+  if (x / 4 + y / 4) % 2 == 0 { Color(255, 0, 255) } else { Color(255, 255, 255) }
+}
+
+test "a picture can be turned over either way" {
+  picture = Picture(3, 2, (x, y) => Color(u8(10 * y + x), 0, 0))
+  expect picture.pixels.map(color => color.red) == [0, 1, 2, 10, 11, 12]
+  expect picture.mirrored().pixels.map(color => color.red) == [2, 1, 0, 12, 11, 10]
+  expect picture.flipped().pixels.map(color => color.red) == [10, 11, 12, 0, 1, 2]
+}

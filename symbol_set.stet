@@ -1,0 +1,81 @@
+// Symbols, which have a picture for each state that they can show.
+
+import ./colors { Format }
+import ./geometry { Extent }
+import ./pictures { Picture }
+import ./signaling { State }
+
+pub data Face { state: State, picture: Picture }
+
+pub type Symbol {
+  pub readonly name: Text,
+  pub readonly width: Extent,
+  pub readonly height: Extent,
+  pub readonly faces: List<Face>,
+}
+  claim @faces.size >= 2
+  claim every face in @faces {
+    face.picture.width == @width and face.picture.height == @height
+  }
+
+// Each case starts with the symbol's name.
+pub type SymbolError = too_few_states(Text) | repeated_state(Text, State) | mixed_sizes(Text)
+
+SymbolError is Shown {
+  fn text(self) -> Text {
+    match self {
+      :too_few_states(name) => "symbol {name} needs at least two states"
+      :repeated_state(name, state) => "symbol {name} has two pictures for {state}"
+      :mixed_sizes(name) => "the pictures of symbol {name} aren't all the same size"
+    }
+  }
+}
+
+pub fn Symbol.new(name: Str, take faces: List<Face>) -> Symbol fails SymbolError {
+  // With only one state, no pixel would be essential, and the symbol could never fail.
+  if faces.size < 2 { fail :too_few_states(name) }
+
+  (width, height) = (faces[0].picture.width, faces[0].picture.height)
+  if faces.any(face => face.picture.width != width or face.picture.height != height) {
+    fail :mixed_sizes(name)
+  }
+
+  for index, face in faces {
+    if faces[..index].any(earlier => earlier.state == face.state) {
+      fail :repeated_state(name, face.state)
+    }
+  }
+
+  Symbol { name, width, height, faces }
+}
+
+// Returns a copy under a new name, with left and right swapped.
+pub fn Symbol.mirrored(self, name: Str) -> Symbol {
+  Symbol {
+    ..self,
+    name,
+    faces: @faces.map(face => Face { ..face, picture: face.picture.mirrored() }),
+  }
+}
+
+// Returns a copy under a new name, with top and bottom swapped.
+pub fn Symbol.flipped(self, name: Str) -> Symbol {
+  Symbol {
+    ..self,
+    name,
+    faces: @faces.map(face => Face { ..face, picture: face.picture.flipped() }),
+  }
+}
+
+// A pixel is essential if the screen shows it differently in any two of the symbol's states.
+pub fn Symbol.is_essential(self, format: Format, x: Int, y: Int) -> Bool {
+  require 0 <= x < @width, 0 <= y < @height
+  claim result == any a in @faces {
+    any b in @faces {
+      format.encode(a.picture.at(x, y)) != format.encode(b.picture.at(x, y))
+    }
+  }
+
+  first = format.encode(@faces[0].picture.at(x, y))
+  @faces.any(face => format.encode(face.picture.at(x, y)) != first)
+}
