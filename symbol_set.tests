@@ -1,14 +1,5 @@
 import ./colors { Color }
-import ./signaling { Aspect }
-
-const black = Color(0, 0, 0)
-const red = Color(255, 0, 0)
-
-// An 8 by 8 face that's black, apart from its first `count` pixels.
-fn lit(aspect: Aspect, count: Int, color: Color = red) -> Face {
-  picture = Picture(8, 8, (x, y) => if y * 8 + x < count { color } else { black })
-  Face { state: :signal(aspect), picture }
-}
+import ./samples { lit, red }
 
 test "a symbol needs two or more states, with one picture each, all of one size" {
   expect Symbol("a", []) fails :too_few_states("a")

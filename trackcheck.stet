@@ -4,6 +4,7 @@ pub module
 
 import ./colors
 import ./geometry
+import ./likeness
 import ./pictures
 import ./screens
 import ./signaling
@@ -25,3 +26,9 @@ pub type Picture = pictures.Picture
 pub type Face = symbol_set.Face
 pub type Symbol = symbol_set.Symbol
 pub type SymbolError = symbol_set.SymbolError
+
+pub type Distinctness = likeness.Distinctness
+pub type PixelCount = likeness.PixelCount
+pub type Contrast = likeness.Contrast
+pub type SymbolState = likeness.SymbolState
+pub type TooAlike = likeness.TooAlike

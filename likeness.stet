@@ -1,0 +1,111 @@
+// Refuses symbol sets in which an operator could take one state for another.
+
+import ./colors { Color, Format }
+import ./pictures { Picture, unknown_color }
+import ./signaling { State }
+import ./symbol_set { Face, Symbol }
+
+pub type PixelCount = Int where it >= 1
+pub type Contrast = Int where 1 <= it <= 255
+
+// Two pictures are distinct if at least `min_pixels` of their pixels differ by at least
+// `min_contrast` in red, green or blue. Neither can be 0, so equal pictures are always refused.
+pub data Distinctness { min_pixels: PixelCount = 16, min_contrast: Contrast = 64 }
+
+pub data SymbolState { symbol: Text, state: State }
+
+pub type TooAlike = states(SymbolState, SymbolState) | unknown_pattern(SymbolState)
+
+TooAlike is Shown {
+  fn text(self) -> Text {
+    match self {
+      :states(a, b) =>
+        "{a.state} of symbol {a.symbol} looks too like {b.state} of symbol {b.symbol}"
+      :unknown_pattern(a) => "{a.state} of symbol {a.symbol} looks too like the unknown pattern"
+    }
+  }
+}
+
+pub fn Distinctness.check(self, format: Format, symbols: [Symbol]) fails TooAlike {
+  claim succeeds == @is_met_by(format, symbols)
+
+  for symbol in symbols {
+    // One symbol's stop mustn't look like another symbol's proceed, any more than like its own.
+    for other in symbols { @check_pair(format, symbol, other) }
+
+    if symbol.faces.first_where(face => @looks_unknown(format, symbol, face.picture))
+        is some(face) {
+      fail :unknown_pattern(SymbolState { symbol: symbol.name, state: face.state })
+    }
+  }
+}
+
+fn Distinctness.check_pair(self, format: Format, first: Symbol, second: Symbol) fails TooAlike {
+  claim succeeds == @separates(format, first, second)
+
+  for a in first.faces {
+    if second.faces.first_where(b => @confuses(format, a, b)) is some(b) {
+      fail :states(
+        SymbolState { symbol: first.name, state: a.state },
+        SymbolState { symbol: second.name, state: b.state },
+      )
+    }
+  }
+}
+
+fn Distinctness.confuses(self, format: Format, a: Face, b: Face) -> Bool {
+  a.state != b.state and @look_alike(format, a.picture, b.picture)
+}
+
+fn Distinctness.look_alike(self, format: Format, a: Picture, b: Picture) -> Bool {
+  claim if a == b { result }
+
+  if a.width != b.width or a.height != b.height { return false }
+
+  var differing = 0
+  for index, color in a.pixels {
+    invariant a != b or differing == 0
+
+    differing += Int(@tells_apart(format, color, b.pixels[index]))
+    if differing >= @min_pixels { return false }
+  }
+
+  true
+}
+
+// Only essential pixels count here. They're all that the checker reads, so a state that differed
+// from the pattern only elsewhere would pass while it was covered.
+fn Distinctness.looks_unknown(self, format: Format, symbol: Symbol, picture: Picture) -> Bool {
+  require picture.width == symbol.width, picture.height == symbol.height
+
+  var differing = 0
+  for y in 0..symbol.height {
+    for x in 0..symbol.width {
+      if not symbol.is_essential(format, x, y) { continue }
+      differing += Int(@tells_apart(format, picture.at(x, y), unknown_color(x, y)))
+      if differing >= @min_pixels { return false }
+    }
+  }
+
+  true
+}
+
+fn Distinctness.tells_apart(self, format: Format, a: Color, b: Color) -> Bool {
+  // Whatever counts as a difference to the eye is one to the checker too.
+  claim if result { format.encode(a) != format.encode(b) }
+
+  a != b and format.shown(a).contrast(format.shown(b)) >= @min_contrast
+}
+
+pub spec fn Distinctness.is_met_by(self, format: Format, symbols: [Symbol]) -> Bool {
+  every symbol in symbols {
+    (every face in symbol.faces { not @looks_unknown(format, symbol, face.picture) })
+      and every other in symbols { @separates(format, symbol, other) }
+  }
+}
+
+spec fn Distinctness.separates(self, format: Format, first: Symbol, second: Symbol) -> Bool {
+  every a in first.faces {
+    every b in second.faces { not @confuses(format, a, b) }
+  }
+}

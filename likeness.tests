@@ -1,0 +1,56 @@
+import ./samples { black, green, lit, red }
+
+fn check_faces(faces: [Face], format: Format = :xrgb8888, rule: Distinctness = Distinctness {}) {
+  rule.check(format, [Symbol("a", faces)])
+}
+
+test "two states have to differ in 16 pixels" {
+  expect check_faces([lit(:stop, 20), lit(:proceed, 4)]) succeeds
+  expect check_faces([lit(:stop, 20), lit(:proceed, 5)]) fails TooAlike.states(_, _)
+}
+
+test "a pixel only counts if a channel differs by 64" {
+  (enough, faint) = each(
+    (Color(64, 0, 0), Color(63, 63, 63)),
+    (Color(0, 64, 0), Color(0, 63, 0)),
+    (Color(0, 0, 64), Color(0, 0, 63)),
+  )
+  expect check_faces([lit(:stop, 64, enough), lit(:proceed, 0)]) succeeds
+  expect check_faces([lit(:stop, 64, faint), lit(:proceed, 0)]) fails TooAlike.states(_, _)
+}
+
+test "colors are compared as the screen shows them" {
+  rule = Distinctness { min_pixels: 1, min_contrast: 1 }
+  faces = [lit(:stop, 1, Color(7, 3, 7)), lit(:proceed, 0)]
+  expect check_faces(faces, :xrgb8888, rule) succeeds
+  expect check_faces(faces, :rgb565, rule) fails TooAlike.states(_, _)
+}
+
+test "the refusal names the two states, even if they aren't next to each other" {
+  symbol = Symbol("home", [lit(:stop, 30), lit(:caution, 0), lit(:proceed, 31)])
+  var message = ""
+  Distinctness {}.check(:rgb888, [symbol]) catch e { message = "{e}" }
+  expect message == "signal(stop) of symbol home looks too like signal(proceed) of symbol home"
+}
+
+test "two symbols may share a picture only if it means the same in both" {
+  usual = Symbol("usual", [lit(:stop, 30, red), lit(:proceed, 30, green)])
+  same = Symbol("same", usual.faces)
+  swapped = Symbol("swapped", [lit(:stop, 30, green), lit(:proceed, 30, red)])
+  expect Distinctness {}.check(:rgb888, [usual, same]) succeeds
+  expect Distinctness {}.check(:rgb888, [usual, same, swapped]) fails :states(_, _)
+}
+
+// A face with the unknown pattern in its top half, apart from the first `count` pixels.
+fn half_unknown(count: Int) -> Face {
+  picture = Picture(8, 8, (x, y) => {
+    if y * 8 + x < count { green } else if y < 4 { unknown_color(x, y) } else { black }
+  })
+
+  Face { state: :signal(:proceed), picture }
+}
+
+test "a state has to differ from the unknown pattern in 16 essential pixels" {
+  expect check_faces([lit(:stop, 0), half_unknown(16)]) succeeds
+  expect check_faces([lit(:stop, 0), half_unknown(15)]) fails TooAlike.unknown_pattern(_)
+}
