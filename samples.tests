@@ -1,9 +1,11 @@
 // Samples that the tests of several modules share.
 
 import ./colors { Color }
+import ./geometry { Coordinate }
+import ./layout { Element }
 import ./pictures { Picture }
 import ./signaling { Aspect }
-import ./symbol_set { Face }
+import ./symbol_set { Face, Symbol }
 
 pub const black = Color(0, 0, 0)
 pub const red = Color(255, 0, 0)
@@ -13,4 +15,13 @@ pub const green = Color(0, 255, 0)
 pub fn lit(aspect: Aspect, count: Int, color: Color = red) -> Face {
   picture = Picture(8, 8, (x, y) => if y * 8 + x < count { color } else { black })
   Face { state: :signal(aspect), picture }
+}
+
+// An 8 by 8 signal whose top half is red or green. Its bottom half is black, and isn't essential.
+pub fn lamp() -> Symbol {
+  Symbol("lamp", [lit(:stop, 32, red), lit(:proceed, 32, green)])
+}
+
+pub fn lamp_at(x: Coordinate, y: Coordinate) -> Element {
+  Element { name: "{x},{y}", symbol: "lamp", x, y }
 }

@@ -4,6 +4,7 @@ pub module
 
 import ./colors
 import ./geometry
+import ./layout
 import ./likeness
 import ./pictures
 import ./screens
@@ -32,3 +33,8 @@ pub type PixelCount = likeness.PixelCount
 pub type Contrast = likeness.Contrast
 pub type SymbolState = likeness.SymbolState
 pub type TooAlike = likeness.TooAlike
+
+pub type Element = layout.Element
+pub type Placement = layout.Placement
+pub type Diagram = layout.Diagram
+pub type LayoutError = layout.LayoutError

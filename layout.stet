@@ -1,0 +1,96 @@
+// Setup: places a symbol set on a screen, and refuses what couldn't be checked safely.
+
+import ./geometry { Coordinate, Rect }
+import ./likeness { Distinctness, TooAlike }
+import ./screens { Screen }
+import ./symbol_set { Symbol }
+
+// A track, a switch or a signal. x and y are the top left corner of its symbol.
+pub data Element { name: Text, symbol: Text, x: Coordinate, y: Coordinate }
+
+// An element whose symbol has been found in the set.
+pub data Placement { name: Text, symbol_index: Size, area: Rect }
+
+// Painters and checkers are made only from a Diagram, so there's no way around these rules.
+pub type Diagram {
+  pub readonly screen: Screen,
+  pub readonly symbols: List<Symbol>,
+  pub readonly placements: List<Placement>,
+  pub readonly distinctness: Distinctness,
+}
+  claim @distinctness.is_met_by(@screen.format, @symbols)
+  claim are_sound(@placements, @screen, @symbols)
+
+pub type LayoutError =
+  | repeated_symbol(Text)
+  | missing_symbol(Element)
+  | off_screen(Text)
+  | overlap(Text, Text)
+
+LayoutError is Shown {
+  fn text(self) -> Text {
+    match self {
+      :repeated_symbol(name) => "two symbols are named {name}"
+      :missing_symbol(element) => "{element.name} needs symbol {element.symbol}, which is missing"
+      :off_screen(name) => "{name} isn't wholly on the screen"
+      :overlap(first, second) => "{first} and {second} overlap"
+    }
+  }
+}
+
+// The placements keep the order of the elements.
+pub fn Diagram.new(
+  screen: Screen,
+  take symbols: List<Symbol>,
+  elements: [Element],
+  distinctness: Distinctness = Distinctness {},
+) -> Diagram fails LayoutError | TooAlike {
+  claim if succeeds { result.placements.size == elements.size }
+
+  for index, symbol in symbols {
+    if symbols[..index].any(earlier => earlier.name == symbol.name) {
+      fail LayoutError.repeated_symbol(symbol.name)
+    }
+  }
+
+  distinctness.check(screen.format, symbols)
+  placements = place(elements, screen, symbols)
+  Diagram { screen, symbols, placements, distinctness }
+}
+
+fn place(elements: [Element], screen: Screen, symbols: [Symbol]) -> List<Placement>
+    fails LayoutError {
+  claim if succeeds {
+    result.size == elements.size and are_sound(result, screen, symbols)
+  }
+
+  var placements = List<Placement>()
+  for count, element in elements {
+    invariant placements.size == count and are_sound(placements, screen, symbols)
+
+    symbol_index =
+      symbols.find_where(symbol => symbol.name == element.symbol) else fail :missing_symbol(element)
+    area = Rect(element.x, element.y, symbols[symbol_index].width, symbols[symbol_index].height)
+    if not screen.area().contains(area) { fail :off_screen(element.name) }
+
+    // Covering one of two overlapping symbols would spoil the other after it had passed.
+    if placements.first_where(earlier => earlier.area.overlaps(area)) is some(earlier) {
+      fail :overlap(earlier.name, element.name)
+    }
+
+    placements.push(Placement { name: element.name, symbol_index, area })
+  }
+
+  placements
+}
+
+// Each area has its symbol's size, is wholly on the screen, and overlaps no other.
+spec fn are_sound(placements: [Placement], screen: Screen, symbols: [Symbol]) -> Bool {
+  every index, placed in placements {
+    placed.symbol_index < symbols.size
+      and placed.area.width == symbols[placed.symbol_index].width
+      and placed.area.height == symbols[placed.symbol_index].height
+      and screen.area().contains(placed.area)
+      and every earlier in 0..index { not placements[earlier].area.overlaps(placed.area) }
+  }
+}
