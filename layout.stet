@@ -3,6 +3,7 @@
 import ./geometry { Coordinate, Rect }
 import ./likeness { Distinctness, TooAlike }
 import ./screens { Screen }
+import ./signaling { State }
 import ./symbol_set { Symbol }
 
 // A track, a switch or a signal. x and y are the top left corner of its symbol.
@@ -82,6 +83,27 @@ fn place(elements: [Element], screen: Screen, symbols: [Symbol]) -> List<Placeme
   }
 
   placements
+}
+
+// Each case holds the number that the diagram needs, and then the one that was given.
+pub type FrameError = wrong_frame_size(Size, Size) | wrong_state_count(Size, Size)
+
+FrameError is Shown {
+  fn text(self) -> Text {
+    match self {
+      :wrong_frame_size(needed, given) => "the frame needs {needed} bytes, and has {given}"
+      :wrong_state_count(needed, given) => "the diagram needs {needed} states, and got {given}"
+    }
+  }
+}
+
+// Fails unless the frame is the screen's size, and there's a state for each element.
+pub fn check_sizes(screen: Screen, element_count: Size, frame: [u8], states: [State])
+    fails FrameError {
+  claim succeeds == (frame.size == screen.frame_size() and states.size == element_count)
+
+  if frame.size != screen.frame_size() { fail :wrong_frame_size(screen.frame_size(), frame.size) }
+  if states.size != element_count { fail :wrong_state_count(element_count, states.size) }
 }
 
 // Each area has its symbol's size, is wholly on the screen, and overlaps no other.

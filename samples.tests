@@ -4,6 +4,7 @@ import ./colors { Color }
 import ./geometry { Coordinate }
 import ./layout { Element }
 import ./pictures { Picture }
+import ./screens { Screen }
 import ./signaling { Aspect }
 import ./symbol_set { Face, Symbol }
 
@@ -24,4 +25,24 @@ pub fn lamp() -> Symbol {
 
 pub fn lamp_at(x: Coordinate, y: Coordinate) -> Element {
   Element { name: "{x},{y}", symbol: "lamp", x, y }
+}
+
+// A frame as text, with a letter for each pixel.
+pub fn sketch(screen: Screen, frame: [u8]) -> Text {
+  rows = List.filled_by(screen.height, y => {
+    row = List.filled_by(screen.width, x => screen.pixel(frame, x, y))
+    row.map(color => letter(color.red, color.green, color.blue)).join("")
+  })
+
+  rows.join("\n")
+}
+
+table letter(r: u8, g: u8, b: u8) -> Str {
+  0   | 0   | 0   => "."
+  255 | 0   | 0   => "R"
+  0   | 255 | 0   => "G"
+  0   | 0   | 255 => "b"
+  255 | 0   | 255 => "M"
+  255 | 255 | 255 => "W"
+  _   | _   | _   => "?"
 }

@@ -6,6 +6,7 @@ import ./colors
 import ./geometry
 import ./layout
 import ./likeness
+import ./painting
 import ./pictures
 import ./screens
 import ./signaling
@@ -38,3 +39,6 @@ pub type Element = layout.Element
 pub type Placement = layout.Placement
 pub type Diagram = layout.Diagram
 pub type LayoutError = layout.LayoutError
+pub type FrameError = layout.FrameError
+
+pub type Painter = painting.Painter
