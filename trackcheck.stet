@@ -2,6 +2,7 @@
 
 pub module
 
+import ./checking
 import ./colors
 import ./geometry
 import ./layout
@@ -42,3 +43,6 @@ pub type LayoutError = layout.LayoutError
 pub type FrameError = layout.FrameError
 
 pub type Painter = painting.Painter
+pub type Checker = checking.Checker
+pub type Alarm = checking.Alarm
+pub type Reason = checking.Reason

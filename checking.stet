@@ -1,0 +1,82 @@
+// Reads a finished frame back, and covers each symbol that doesn't show its current state.
+//
+// The masks come from the Diagram and never from the painter, so that a mistake in drawing isn't
+// repeated in checking.
+
+import ./geometry { Rect }
+import ./layout { Diagram, FrameError, check_sizes }
+import ./pictures { unknown_color }
+import ./screens { Screen }
+import ./signaling { State }
+import ./symbol_set { Symbol }
+import ./word_masks { Mask }
+
+// `no_picture` means that the element's symbol has no picture for the state that was given.
+pub type Reason = wrong_pixels | no_picture
+
+// `element` is a position in the layout.
+pub data Alarm { element: Size, reason: Reason }
+
+type StateMask { state: State, mask: Mask }
+
+// Where an element's symbol belongs. `origin` is the byte at which its top left pixel starts.
+type Site { symbol_index: Size, origin: Size, area: Rect }
+
+// A checker remembers nothing about earlier frames, so no verdict can go stale.
+pub type Checker { screen: Screen, masks: List<List<StateMask>>, sites: List<Site> }
+
+pub fn Checker.new(diagram: Diagram) -> Checker {
+  screen = diagram.screen
+  sites = diagram.placements.map(placed => Site {
+    symbol_index: placed.symbol_index,
+    origin: screen.offset(placed.area.x, placed.area.y),
+    area: placed.area,
+  })
+
+  Checker { screen, masks: diagram.symbols.map(symbol => masks_of(screen, symbol)), sites }
+}
+
+fn masks_of(screen: Screen, symbol: Symbol) -> List<StateMask> {
+  symbol.faces.map(face => StateMask {
+    state: face.state,
+    mask: Mask(screen, symbol, face.picture),
+  })
+}
+
+// Checks every symbol, covers those that fail with the unknown pattern, and returns an alarm for
+// each of them, in the layout's order. Call it after all other drawing, just before the frame is
+// shown.
+pub fn Checker.check(self, edit frame: [u8], states: [State]) -> List<Alarm> fails FrameError {
+  alarms = @inspect(frame, states)
+  for alarm in alarms { cover(@screen, edit frame, @sites[alarm.element].area) }
+  alarms
+}
+
+// Returns the alarms that `check` would, but covers nothing. It's for a frame that can only be
+// read.
+pub fn Checker.inspect(self, frame: [u8], states: [State]) -> List<Alarm> fails FrameError {
+  check_sizes(@screen, @sites.size, frame, states)
+
+  var alarms = List<Alarm>()
+  for element, site in @sites {
+    if @failure(site, frame, states[element]) is some(reason) {
+      alarms.push(Alarm { element, reason })
+    }
+  }
+
+  alarms
+}
+
+fn Checker.failure(self, site: Site, frame: [u8], state: State) -> Reason? {
+  wanted = @masks[site.symbol_index].first_where(candidate => candidate.state == state)
+    else return :no_picture
+  if wanted.mask.matches(frame, site.origin) { none } else { :wrong_pixels }
+}
+
+fn cover(screen: Screen, edit frame: [u8], area: Rect) {
+  for y in 0..area.height {
+    for x in 0..area.width {
+      screen.set_pixel(edit frame, area.x + x, area.y + y, unknown_color(x, y))
+    }
+  }
+}
