@@ -11,6 +11,7 @@ import ./painting
 import ./pictures
 import ./screens
 import ./signaling
+import ./standard
 import ./symbol_set
 
 pub type Extent = geometry.Extent
@@ -46,3 +47,6 @@ pub type Painter = painting.Painter
 pub type Checker = checking.Checker
 pub type Alarm = checking.Alarm
 pub type Reason = checking.Reason
+
+// Tracks, diagonals, bends, switches and four-aspect signals, facing each way.
+pub fn standard_symbols() -> List<Symbol> { standard.symbols() }
