@@ -11,6 +11,7 @@ import ./painting
 import ./pictures
 import ./screens
 import ./signaling
+import ./simulator
 import ./standard
 import ./symbol_set
 
@@ -47,6 +48,9 @@ pub type Painter = painting.Painter
 pub type Checker = checking.Checker
 pub type Alarm = checking.Alarm
 pub type Reason = checking.Reason
+
+pub type SimulatedScreen = simulator.SimulatedScreen
+pub type Fault = simulator.Fault
 
 // Tracks, diagonals, bends, switches and four-aspect signals, facing each way.
 pub fn standard_symbols() -> List<Symbol> { standard.symbols() }
