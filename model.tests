@@ -1,0 +1,87 @@
+// A slow, plain version of the rules, which works a pixel at a time. It reads the package's data,
+// but calls none of its functions, so that one mistake can't be in both.
+
+import ./trackcheck { Color, Distinctness, Element, Format, Picture, Screen, State, Symbol }
+
+// What's left of a color in a format, as red, green and blue from 0 to 255.
+fn seen(format: Format, color: Color) -> [Int; 3] {
+  (r, g, b) = (Int(color.red), Int(color.green), Int(color.blue))
+  if format is :rgb565 { [r / 8 * 33 / 4, g / 4 * 65 / 16, b / 8 * 33 / 4] } else { [r, g, b] }
+}
+
+// The bytes that store a color, without the unused one of xrgb8888.
+fn stored(format: Format, color: Color) -> List<u8> {
+  if format is not :rgb565 { return [color.blue, color.green, color.red] }
+  [color.green / 4 % 8 * 32 + color.blue / 8, color.red / 8 * 8 + color.green / 32]
+}
+
+fn address(screen: Screen, x: Int, y: Int) -> Int {
+  size = match screen.format {
+    :rgb565 => 2
+    :rgb888 => 3
+    :xrgb8888 => 4
+  }
+
+  (y * screen.width + x) * size + y * screen.padding
+}
+
+fn essential_pixels(format: Format, symbol: Symbol) -> List<Int> {
+  List
+    .filled_by(symbol.width * symbol.height, at => Int(at))
+    .filter(at => Set.of(symbol.faces.map(face => seen(format, face.picture.pixels[at]))).size > 1)
+}
+
+fn pattern(symbol: Symbol, at: Int) -> Color {
+  is_magenta = (at % symbol.width % 8 < 4) == (at / symbol.width % 8 < 4)
+  Color { red: 255, green: if is_magenta { 0 } else { 255 }, blue: 255 }
+}
+
+pub fn passes(screen: Screen, frame: [u8], element: Element, symbol: Symbol, state: State) -> Bool {
+  face = symbol.faces.first_where(candidate => candidate.state == state) else return false
+  essential_pixels(screen.format, symbol).all(at => {
+    start = address(screen, element.x + at % symbol.width, element.y + at / symbol.width)
+    frame[start..].starts_with(stored(screen.format, face.picture.pixels[at]))
+  })
+}
+
+pub fn cover(screen: Screen, edit frame: [u8], element: Element, symbol: Symbol) {
+  for at in 0..symbol.width * symbol.height {
+    start = address(screen, element.x + at % symbol.width, element.y + at / symbol.width)
+    for k, byte in stored(screen.format, pattern(symbol, at)) { frame[start + k] = byte }
+    if screen.format is :xrgb8888 { frame[start + 3] = 0 }
+  }
+}
+
+fn differ_enough(format: Format, rule: Distinctness, pairs: [(Color, Color)]) -> Bool {
+  clear = pairs.count(((a, b)) => {
+    [0, 1, 2].any(k => (seen(format, a)[k] - seen(format, b)[k]).abs() >= rule.min_contrast)
+  })
+
+  clear >= rule.min_pixels
+}
+
+fn are_distinct(format: Format, rule: Distinctness, a: Picture, b: Picture) -> Bool {
+  (a.width, a.height) != (b.width, b.height)
+    or differ_enough(
+      format,
+      rule,
+      List.filled_by(a.pixels.size, at => (a.pixels[at], b.pixels[at])),
+    )
+}
+
+pub fn accepts(format: Format, rule: Distinctness, symbols: [Symbol]) -> Bool {
+  all_faces = symbols.flat_map(symbol => copy symbol.faces)
+  for symbol in symbols {
+    essential = essential_pixels(format, symbol)
+    for face in symbol.faces {
+      beside_pattern = essential.map(at => (face.picture.pixels[at], pattern(symbol, at)))
+      if not differ_enough(format, rule, beside_pattern) { return false }
+      for other in all_faces {
+        if other.state == face.state { continue }
+        if not are_distinct(format, rule, face.picture, other.picture) { return false }
+      }
+    }
+  }
+
+  true
+}
