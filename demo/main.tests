@@ -1,0 +1,18 @@
+import system { FakeDisk, FakeEnv, FakeLog, FakeStdout }
+
+with Env = FakeEnv.new(), Log = FakeLog.new(), Fs, Disk, FileInfo, FileControl = FakeDisk.new()
+
+test "each mishap is caught on the symbol that it spoils" {
+  var stdout = FakeStdout.new()
+  code = with Console = edit stdout { main() }
+  expect code == 0
+  expect stdout.out.utf8_lossy().trim() == """
+    clean: all pass
+    harmless-overlay: all pass
+    covered: S3 unknown
+    stale: S1 unknown
+    misplaced: S2 unknown
+    flipped-bit: W1 unknown
+    recovered: all pass
+    """
+}
