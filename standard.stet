@@ -98,8 +98,9 @@ fn switch_color(position: Position, line: Line, x: Int, y: Int) -> Color {
 
   // With no detection, a train could be on either leg.
   stub = if position is :undetected { line } else { line_for(:clear) }
-  is_on_stub = (x >= 32 and stub.has_level(y)) or (y >= 25 and stub.has_bent(x, y))
-  if is_on_stub { stub.color } else { black }
+  is_on_level_stub = position is not :normal and x >= 32 and stub.has_level(y)
+  is_on_bent_stub = position is not :reversed and y >= 25 and stub.has_bent(x, y)
+  if is_on_level_stub or is_on_bent_stub { stub.color } else { black }
 }
 
 fn signal_symbol(name: Str) -> Symbol {
