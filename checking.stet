@@ -5,7 +5,7 @@
 
 import ./geometry { Rect }
 import ./layout { Diagram, FrameError, check_sizes }
-import ./pictures { unknown_color }
+import ./pictures { unknown_color, unknown_period }
 import ./screens { Screen }
 import ./signaling { State }
 import ./symbol_set { Symbol }
@@ -23,7 +23,12 @@ type StateMask { state: State, mask: Mask }
 type Site { symbol_index: Size, origin: Size, area: Rect }
 
 // A checker remembers nothing about earlier frames, so no verdict can go stale.
-pub type Checker { screen: Screen, masks: List<List<StateMask>>, sites: List<Site> }
+pub type Checker {
+  screen: Screen,
+  masks: List<List<StateMask>>,
+  sites: List<Site>,
+  pattern: List<u8>,
+}
 
 pub fn Checker.new(diagram: Diagram) -> Checker {
   screen = diagram.screen
@@ -33,7 +38,8 @@ pub fn Checker.new(diagram: Diagram) -> Checker {
     area: placed.area,
   })
 
-  Checker { screen, masks: diagram.symbols.map(symbol => masks_of(screen, symbol)), sites }
+  masks = diagram.symbols.map(symbol => masks_of(screen, symbol))
+  Checker { screen, masks, sites, pattern: unknown_strip(screen) }
 }
 
 fn masks_of(screen: Screen, symbol: Symbol) -> List<StateMask> {
@@ -43,12 +49,23 @@ fn masks_of(screen: Screen, symbol: Symbol) -> List<StateMask> {
   })
 }
 
+// Rows of the screen that are filled with the unknown pattern, up to where it repeats.
+fn unknown_strip(screen: Screen) -> List<u8> {
+  strip = Screen { ..screen, height: unknown_period }
+  var bytes = strip.new_frame()
+  for y in 0..strip.height {
+    for x in 0..strip.width { strip.set_pixel(edit bytes, x, y, unknown_color(x, y)) }
+  }
+
+  bytes
+}
+
 // Checks every symbol, covers those that fail with the unknown pattern, and returns an alarm for
 // each of them, in the layout's order. Call it after all other drawing, just before the frame is
 // shown.
 pub fn Checker.check(self, edit frame: [u8], states: [State]) -> List<Alarm> fails FrameError {
   alarms = @inspect(frame, states)
-  for alarm in alarms { cover(@screen, edit frame, @sites[alarm.element].area) }
+  for alarm in alarms { @cover(edit frame, @sites[alarm.element]) }
   alarms
 }
 
@@ -73,10 +90,10 @@ fn Checker.failure(self, site: Site, frame: [u8], state: State) -> Reason? {
   if wanted.mask.matches(frame, site.origin) { none } else { :wrong_pixels }
 }
 
-fn cover(screen: Screen, edit frame: [u8], area: Rect) {
-  for y in 0..area.height {
-    for x in 0..area.width {
-      screen.set_pixel(edit frame, area.x + x, area.y + y, unknown_color(x, y))
-    }
+fn Checker.cover(self, edit frame: [u8], site: Site) {
+  (stride, row_size) = (@screen.stride(), site.area.width * @screen.format.pixel_bytes)
+  for y in 0..site.area.height {
+    pattern_row = @pattern[y % unknown_period * stride..][..row_size]
+    frame[site.origin + y * stride..][..row_size].copy_from(pattern_row)
   }
 }

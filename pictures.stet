@@ -32,11 +32,17 @@ pub fn Picture.flipped(self) -> Picture {
   Picture(@width, @height, (x, y) => @at(x, @height - 1 - y))
 }
 
+const square_size = 4
+
+// The unknown pattern repeats after this many rows or columns.
+pub const unknown_period = 2 * square_size
+
 // The pattern that covers a failed symbol is a checkerboard of magenta and white. x and y count
 // from the symbol's corner, so the pattern that setup compares with its states is the one that's
 // drawn.
 pub fn unknown_color(x: Int, y: Int) -> Color {
-  if (x / 4 + y / 4) % 2 == 0 { Color(255, 0, 255) } else { Color(255, 255, 255) }
+  is_magenta = (x / square_size + y / square_size) % 2 == 0
+  if is_magenta { Color(255, 0, 255) } else { Color(255, 255, 255) }
 }
 
 test "a picture can be turned over either way" {

@@ -1,6 +1,5 @@
 // Compares a symbol's essential pixels with a frame, several words at a time.
 
-import hint
 import ./pictures { Picture }
 import ./screens { Screen }
 import ./symbol_set { Symbol }
@@ -13,15 +12,15 @@ const block_bytes = 8 * block_words
 type Block { offset: Size, essential: [u64; block_words], expected: [u64; block_words] }
 
 // What one state of one symbol has to look like, wherever it is on a screen. There are blocks only
-// where there are essential pixels.
-pub type Mask { blocks: List<Block> }
+// where there are essential pixels, and `reach` is where the furthest block ends.
+pub type Mask { blocks: List<Block>, reach: Size }
 
 pub fn Mask.new(screen: Screen, symbol: Symbol, picture: Picture) -> Mask {
   require picture.width == symbol.width, picture.height == symbol.height
 
   format = screen.format
   visible = format.visible_bits.le_bytes()
-  var mask = Mask { blocks: [] }
+  var mask = Mask { blocks: [], reach: 0 }
   for y in 0..symbol.height {
     for x in 0..symbol.width {
       if not symbol.is_essential(format, x, y) { continue }
@@ -37,6 +36,7 @@ pub fn Mask.new(screen: Screen, symbol: Symbol, picture: Picture) -> Mask {
 fn Mask.add_byte(edit self, offset: Size, essential: u8, expected: u8) {
   if not (@blocks.last() is some(last) and 0 <= offset - last.offset < block_bytes) {
     @blocks.push(Block { offset, essential: [0; block_words], expected: [0; block_words] })
+    @reach = max(@reach, offset + block_bytes)
   }
 
   edit block = @blocks[@blocks.size - 1]
@@ -46,29 +46,33 @@ fn Mask.add_byte(edit self, offset: Size, essential: u8, expected: u8) {
 }
 
 // Whether every essential pixel is right, for a symbol whose top left pixel is at byte `origin`.
-pub simd fn Mask.matches(self, frame: [u8], origin: Size) -> Bool {
+pub fn Mask.matches(self, frame: [u8], origin: Size) -> Bool {
+  rest = frame[origin..]
+  if @reach <= rest.size { @matches_whole_blocks(rest) } else { @matches_near_end(rest) }
+}
+
+simd fn Mask.matches_whole_blocks(self, bytes: [u8]) -> Bool {
+  require @reach <= bytes.size
+
   var wrong = [u64(0); block_words]
   for block in @blocks {
-    words = load_block(frame, origin + block.offset)
+    run = bytes[block.offset..][..block_bytes]
     for k in 0..block_words {
-      wrong[k] |= (words[k] ^ block.expected[k]) & block.essential[k]
+      wrong[k] |= (run.load_le64(8 * k) ^ block.expected[k]) & block.essential[k]
     }
   }
 
   wrong == [u64(0); block_words]
 }
 
-inline fn load_block(frame: [u8], at: Size) -> [u64; block_words] {
-  var words = [u64(0); block_words]
-  if at + block_bytes <= frame.size {
-    for k in 0..block_words { words[k] = frame.load_le64(at + 8 * k) }
-  } else {
-    // In the screen's last corner, a block can hang over the end. That part is never essential.
-    hint.cold_path()
+// In the screen's last corner, a block can hang over the frame's end. That part is never essential.
+fn Mask.matches_near_end(self, bytes: [u8]) -> Bool {
+  for block in @blocks {
     for k in 0..block_words {
-      words[k] = frame[min(at + 8 * k, frame.size)..].load_le64_padded()
+      word = bytes[min(block.offset + 8 * k, bytes.size)..].load_le64_padded()
+      if ((word ^ block.expected[k]) & block.essential[k]) != 0 { return false }
     }
   }
 
-  words
+  true
 }
