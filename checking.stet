@@ -31,6 +31,8 @@ pub type Checker {
 }
 
 pub fn Checker.new(diagram: Diagram) -> Checker {
+  claim result.sites.size == diagram.placements.size
+
   screen = diagram.screen
   sites = diagram.placements.map(placed => Site {
     symbol_index: placed.symbol_index,
@@ -64,6 +66,10 @@ fn unknown_strip(screen: Screen) -> List<u8> {
 // each of them, in the layout's order. Call it after all other drawing, just before the frame is
 // shown.
 pub fn Checker.check(self, edit frame: [u8], states: [State]) -> List<Alarm> fails FrameError {
+  claim succeeds == (frame.size == @screen.frame_size() and states.size == @sites.size)
+  claim if succeeds { @lists_failures(result, @sites.size, old frame, states) }
+  claim if fails or result.is_empty() { frame == old frame }
+
   alarms = @inspect(frame, states)
   for alarm in alarms { @cover(edit frame, @sites[alarm.element]) }
   alarms
@@ -72,10 +78,15 @@ pub fn Checker.check(self, edit frame: [u8], states: [State]) -> List<Alarm> fai
 // Returns the alarms that `check` would, but covers nothing. It's for a frame that can only be
 // read.
 pub fn Checker.inspect(self, frame: [u8], states: [State]) -> List<Alarm> fails FrameError {
+  claim succeeds == (frame.size == @screen.frame_size() and states.size == @sites.size)
+  claim if succeeds { @lists_failures(result, @sites.size, frame, states) }
+
   check_sizes(@screen, @sites.size, frame, states)
 
   var alarms = List<Alarm>()
   for element, site in @sites {
+    invariant @lists_failures(alarms, element, frame, states)
+
     if @failure(site, frame, states[element]) is some(reason) {
       alarms.push(Alarm { element, reason })
     }
@@ -96,4 +107,24 @@ fn Checker.cover(self, edit frame: [u8], site: Site) {
     pattern_row = @pattern[y % unknown_period * stride..][..row_size]
     frame[site.origin + y * stride..][..row_size].copy_from(pattern_row)
   }
+}
+
+// Of the first `count` elements, each one that fails has an alarm, and no other has.
+spec fn Checker.lists_failures(
+  self,
+  alarms: [Alarm],
+  count: Int,
+  frame: [u8],
+  states: [State],
+) -> Bool {
+  count <= @sites.size
+    and count <= states.size
+    and (every alarm in alarms {
+      alarm.element < count
+        and @failure(@sites[alarm.element], frame, states[alarm.element]) == alarm.reason
+    })
+    and every element in 0..count {
+      @failure(@sites[element], frame, states[element]) is none
+        or any alarm in alarms { alarm.element == element }
+    }
 }

@@ -59,12 +59,17 @@ fn Distinctness.confuses(self, format: Format, a: Face, b: Face) -> Bool {
 
 fn Distinctness.look_alike(self, format: Format, a: Picture, b: Picture) -> Bool {
   claim if a == b { result }
+  claim result
+    == (a.width == b.width
+      and a.height == b.height
+      and @differences(format, a, b, a.pixels.size) < @min_pixels)
 
   if a.width != b.width or a.height != b.height { return false }
 
   var differing = 0
   for index, color in a.pixels {
     invariant a != b or differing == 0
+    invariant differing == @differences(format, a, b, index) and differing < @min_pixels
 
     differing += Int(@tells_apart(format, color, b.pixels[index]))
     if differing >= @min_pixels { return false }
@@ -91,6 +96,8 @@ fn Distinctness.looks_unknown(self, format: Format, symbol: Symbol, picture: Pic
 }
 
 fn Distinctness.tells_apart(self, format: Format, a: Color, b: Color) -> Bool {
+  claim result == (format.shown(a).contrast(format.shown(b)) >= @min_contrast)
+
   // Whatever counts as a difference to the eye is one to the checker too.
   claim if result { format.encode(a) != format.encode(b) }
 
@@ -108,4 +115,11 @@ spec fn Distinctness.separates(self, format: Format, first: Symbol, second: Symb
   every a in first.faces {
     every b in second.faces { not @confuses(format, a, b) }
   }
+}
+
+// How many of the first `count` pixels clearly differ.
+spec fn Distinctness.differences(self, format: Format, a: Picture, b: Picture, count: Int) -> Int {
+  range_list(0, count).count(at => {
+    at < a.pixels.size and at < b.pixels.size and @tells_apart(format, a.pixels[at], b.pixels[at])
+  })
 }
