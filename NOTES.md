@@ -11,3 +11,14 @@
 4. A symbol that fails is covered with the unknown pattern, and covering it harms no other symbol.
 5. The unknown pattern is never mistaken for a state.
 6. A symbol set in which two states look too much alike is refused at setup.
+
+## Other rules
+- An essential pixel has to match exactly, so dimming or dithering before the check fails it. The unused byte of xrgb8888 and a row's padding are ignored.
+- Only pixels are judged. A stale or shifted symbol whose essential pixels happen to be right passes.
+- A state that an element's symbol has no picture for, as `no_data` usually is, is drawn as unknown and raises a `no_picture` alarm. The rest of the frame is still checked.
+- An alarm isn't latched. A symbol passes again on the first frame in which it's right.
+- A symbol is an opaque rectangle, and its cover fills all of it, including any overlay there.
+- A symbol needs at least two states, with one picture each, all of one size. Symbols' names have to be unique, and elements' names needn't be.
+- States of different symbols are compared for likeness too, if the symbols are the same size, and even if the layout doesn't use them.
+- Each state has to be as distinct from the unknown pattern, in its essential pixels, as from another state.
+- Widths and heights go up to 65,535, as a display mode's do. Coordinates go that far either side of 0, and a row's padding up to that many bytes.

@@ -1,4 +1,7 @@
 // Draws a railway diagram, and independently checks the finished pixels.
+//
+// Set up a Diagram once, and make a Painter and a Checker from it. Then for each frame, call
+// `painter.draw`, add any overlays, and call `checker.check` last. README.md has an example.
 
 pub module
 
