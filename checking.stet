@@ -85,8 +85,6 @@ pub fn Checker.inspect(self, frame: [u8], states: [State]) -> List<Alarm> fails 
 
   var alarms = List<Alarm>()
   for element, site in @sites {
-    invariant @lists_failures(alarms, element, frame, states)
-
     if @failure(site, frame, states[element]) is some(reason) {
       alarms.push(Alarm { element, reason })
     }

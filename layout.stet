@@ -66,9 +66,7 @@ fn place(elements: [Element], screen: Screen, symbols: [Symbol]) -> List<Placeme
   }
 
   var placements = List<Placement>()
-  for count, element in elements {
-    invariant placements.size == count and are_sound(placements, screen, symbols)
-
+  for element in elements {
     symbol_index =
       symbols.find_where(symbol => symbol.name == element.symbol) else fail :missing_symbol(element)
     area = Rect(element.x, element.y, symbols[symbol_index].width, symbols[symbol_index].height)

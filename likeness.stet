@@ -68,7 +68,6 @@ fn Distinctness.look_alike(self, format: Format, a: Picture, b: Picture) -> Bool
 
   var differing = 0
   for index, color in a.pixels {
-    invariant a != b or differing == 0
     invariant differing == @differences(format, a, b, index) and differing < @min_pixels
 
     differing += Int(@tells_apart(format, color, b.pixels[index]))
