@@ -15,7 +15,7 @@ fn stored(format: Format, color: Color) -> List<u8> {
   [color.green / 4 % 8 * 32 + color.blue / 8, color.red / 8 * 8 + color.green / 32]
 }
 
-fn address(screen: Screen, x: Int, y: Int) -> Int {
+pub fn address(screen: Screen, x: Int, y: Int) -> Int {
   size = match screen.format {
     :rgb565 => 2
     :rgb888 => 3
@@ -25,10 +25,14 @@ fn address(screen: Screen, x: Int, y: Int) -> Int {
   (y * screen.width + x) * size + y * screen.padding
 }
 
+pub fn is_essential(format: Format, symbol: Symbol, at: Int) -> Bool {
+  Set.of(symbol.faces.map(face => seen(format, face.picture.pixels[at]))).size > 1
+}
+
 fn essential_pixels(format: Format, symbol: Symbol) -> List<Int> {
   List
     .filled_by(symbol.width * symbol.height, at => Int(at))
-    .filter(at => Set.of(symbol.faces.map(face => seen(format, face.picture.pixels[at]))).size > 1)
+    .filter(at => is_essential(format, symbol, at))
 }
 
 fn pattern(symbol: Symbol, at: Int) -> Color {
@@ -38,10 +42,13 @@ fn pattern(symbol: Symbol, at: Int) -> Color {
 
 pub fn passes(screen: Screen, frame: [u8], element: Element, symbol: Symbol, state: State) -> Bool {
   face = symbol.faces.first_where(candidate => candidate.state == state) else return false
-  essential_pixels(screen.format, symbol).all(at => {
+  for at, color in face.picture.pixels {
     start = address(screen, element.x + at % symbol.width, element.y + at / symbol.width)
-    frame[start..].starts_with(stored(screen.format, face.picture.pixels[at]))
-  })
+    is_right = frame[start..].starts_with(stored(screen.format, color))
+    if not is_right and is_essential(screen.format, symbol, at) { return false }
+  }
+
+  true
 }
 
 pub fn cover(screen: Screen, edit frame: [u8], element: Element, symbol: Symbol) {

@@ -22,13 +22,38 @@ const some_states: List<State> = [
   :no_data,
 ]
 
+const all_states = list_states()
+
+fn list_states() -> List<State> {
+  var states: List<State> = [:no_data]
+  for aspect in Aspect.all { states.push(:signal(aspect)) }
+  for occupancy in Occupancy.all {
+    states.push(:track(occupancy))
+    for position in Position.all { states.push(:switch(position, occupancy)) }
+  }
+
+  states
+}
+
 fn random_color(edit rng: Rng) -> Color { palette[rng.below(palette.size)] }
 
-// Each face is a copy of one picture, with some of its pixels changed.
 fn random_symbol(edit rng: Rng, name: Str, width: Extent, height: Extent) -> Symbol {
-  base = Picture(width, height, (_, _) => random_color(edit rng))
   change_rate = rng.float()
-  Symbol(name, some_states[..2 + rng.below(2)].map(state => {
+  states = some_states[..2 + rng.below(2)]
+  varied_symbol(edit rng, name, width, height, states, change_rate)
+}
+
+// Each face is a copy of one picture, with some of its pixels changed.
+fn varied_symbol(
+  edit rng: Rng,
+  name: Str,
+  width: Extent,
+  height: Extent,
+  states: [State],
+  change_rate: F64,
+) -> Symbol {
+  base = Picture(width, height, (_, _) => random_color(edit rng))
+  Symbol(name, states.map(state => {
     picture = Picture(width, height, (x, y) => {
       if rng.chance(change_rate) { random_color(edit rng) } else { base.at(x, y) }
     })
@@ -39,12 +64,13 @@ fn random_symbol(edit rng: Rng, name: Str, width: Extent, height: Extent) -> Sym
 
 // Fills the screen with rows of symbols. It starts from the last corner, where reads are riskiest.
 fn random_layout(edit rng: Rng, screen: Screen, symbols: [Symbol]) -> List<Element> {
+  row_height = symbols.map(symbol => symbol.height).max() else return []
   var elements = List<Element>()
-  for row in 0..screen.height / 6 {
+  for row in 0..screen.height / row_height {
     var right: Int = screen.width
     loop {
       symbol = symbols[rng.below(symbols.size)]
-      (x, y) = (right - symbol.width, screen.height - 6 * row - symbol.height)
+      (x, y) = (right - symbol.width, screen.height - row_height * row - symbol.height)
       if x < 0 { break }
       elements.push(Element { name: "{x},{y}", symbol: symbol.name, x, y })
       right = x - rng.below(2)
@@ -54,8 +80,9 @@ fn random_layout(edit rng: Rng, screen: Screen, symbols: [Symbol]) -> List<Eleme
   elements
 }
 
-fn random_fault(edit rng: Rng) -> Fault {
-  area = Rect(rng.below(50) - 5, rng.below(20) - 2, 1 + rng.below(12), 1 + rng.below(5))
+fn random_fault(edit rng: Rng, screen: Screen) -> Fault {
+  (x, y) = (rng.below(screen.width + 10) - 5, rng.below(screen.height + 2) - 2)
+  area = Rect(x, y, 1 + rng.below(12), 1 + rng.below(5))
   match rng.below(4) {
     0 => :covered(area, random_color(edit rng))
     1 => :stale(area)
@@ -88,11 +115,44 @@ fn acceptable_symbols(edit rng: Rng, format: Format) -> List<Symbol> {
   }
 }
 
+fn symbol_of(element: Element, symbols: [Symbol]) -> read Symbol {
+  symbols.first_where(symbol => symbol.name == element.symbol) else panic("no such symbol")
+}
+
+// Checks a frame, expects the model's alarms and covers, and returns how many symbols failed.
+fn check_beside_model(
+  diagram: Diagram,
+  checker: Checker,
+  elements: [Element],
+  edit frame: [u8],
+  states: [State],
+) -> Size {
+  var failed = List<Size>(), covered = copy frame
+  for index, element in elements {
+    symbol = symbol_of(element, diagram.symbols)
+    if model.passes(diagram.screen, frame, element, symbol, states[index]) { continue }
+    failed.push(index)
+    model.cover(diagram.screen, edit covered, element, symbol)
+  }
+
+  alarms = checker.check(edit frame, states)
+  expect alarms.map(alarm => alarm.element) == failed
+  expect frame == covered
+
+  // Covering spoils no symbol that passed, and a covered one passes for no state at all.
+  expect checker.inspect(frame, states) == alarms
+  for state in all_states {
+    still_failing = checker.inspect(frame, List.filled(elements.size, state))
+    expect Set.of(still_failing.map(alarm => alarm.element)).has_all(Set.of(failed))
+  }
+
+  failed.size
+}
+
 test "faulty frames get the model's alarms and covers" (seed: u64, format: Format, padding: u8) {
   var rng = random.new(seed)
   screen = Screen { width: 20 + rng.below(25), height: 18, format, padding }
   symbols = acceptable_symbols(edit rng, format)
-  by_name = Map.of(symbols, symbol => (symbol.name, symbol))
   elements = random_layout(edit rng, screen, symbols)
   diagram = Diagram(screen, symbols, elements, lenient)
   (painter, checker) = (Painter(diagram), Checker(diagram))
@@ -102,27 +162,96 @@ test "faulty frames get the model's alarms and covers" (seed: u64, format: Forma
     states = elements.map(_ => some_states[rng.below(if rng.chance(0.8) { 2 } else { 4 })])
     painter.draw(edit display.frame, states)
     expect checker.inspect(display.frame, states).all(alarm => alarm.reason == :no_picture)
-    for _ in 0..rng.below(6) { display.inject(random_fault(edit rng)) }
-
-    var failed = List<Size>(), covered = copy display.frame
-    for index, element in elements {
-      symbol = by_name.get(element.symbol) else panic("the layout uses these symbols")
-      if model.passes(screen, display.frame, element, symbol, states[index]) { continue }
-      failed.push(index)
-      model.cover(screen, edit covered, element, symbol)
-    }
-
-    alarms = checker.check(edit display.frame, states)
-    expect alarms.map(alarm => alarm.element) == failed
-    expect display.frame == covered
-
-    // Covering spoils no symbol that passed, and a covered one passes for no state at all.
-    expect checker.inspect(display.frame, states) == alarms
-    for state in some_states {
-      still_failing = checker.inspect(display.frame, List.filled(elements.size, state))
-      expect failed.all(index => still_failing.any(alarm => alarm.element == index))
-    }
-
+    for _ in 0..rng.below(6) { display.inject(random_fault(edit rng, screen)) }
+    _ = check_beside_model(diagram, checker, elements, edit display.frame, states)
     display.present()
+  }
+}
+
+// Fills a screen with these symbols, and draws two frames. One has scattered faults, and the other
+// is out of date for about half of its symbols. Returns how many failed in each.
+fn run_beside_model(
+  edit rng: Rng,
+  screen: Screen,
+  symbols: [Symbol],
+  fault_count: Int,
+) -> (Size, Size) {
+  elements = random_layout(edit rng, screen, symbols)
+  diagram = Diagram(screen, symbols, elements, lenient)
+  (painter, checker) = (Painter(diagram), Checker(diagram))
+  drawn = elements.map(element => random_state(edit rng, symbol_of(element, symbols)))
+  latest = List.filled_by(elements.size, index => {
+    symbol = symbol_of(elements[index], symbols)
+    if rng.chance(0.3) { drawn[index] } else { random_state(edit rng, symbol) }
+  })
+
+  var display = SimulatedScreen(screen)
+  painter.draw(edit display.frame, drawn)
+  expect checker.inspect(display.frame, drawn) == []
+  for _ in 0..fault_count { display.inject(random_fault(edit rng, screen)) }
+  faulty = check_beside_model(diagram, checker, elements, edit display.frame, drawn)
+
+  painter.draw(edit display.frame, drawn)
+  (faulty, check_beside_model(diagram, checker, elements, edit display.frame, latest))
+}
+
+fn random_state(edit rng: Rng, symbol: Symbol) -> State {
+  symbol.faces[rng.below(symbol.faces.size)].state
+}
+
+test "so do large symbols with many states" (seed: u64, format: Format, padding: u8) {
+  set_time_limit(120s)
+  var rng = random.new(seed), states = copy all_states
+  rng.shuffle(edit states)
+  (width, height) = (21 + rng.below(60), 7 + rng.below(40))
+  count = 2 + rng.below(states.size - 1)
+
+  // Each state changes about 40 pixels, so that one pixel that's left out of a mask can matter.
+  symbol = varied_symbol(edit rng, "a", width, height, states[..count], 40.0 / F64(width * height))
+  screen = Screen { width: 2 * width + 1, height: 2 * height, format, padding }
+  _ = run_beside_model(edit rng, screen, [symbol], fault_count: 4)
+}
+
+test "so does an HD screen that's packed with standard symbols" {
+  set_time_limit(120s)
+  var rng = random.new(1)
+  screen = Screen { width: 1920, height: 1080, format: each(Format.all), padding: 64 }
+  (faulty, stale) = run_beside_model(edit rng, screen, standard_symbols(), fault_count: 2000)
+  expect faulty > 200 and stale > 600
+}
+
+test "so do the widest and the tallest symbols that there can be" {
+  set_time_limit(120s)
+  var rng = random.new(1)
+  (screen, width, height) = each(
+    (Screen { width: 65_535, height: 4, format: :rgb888, padding: 65_535 }, 65_535, 1),
+    (Screen { width: 5, height: 65_535, format: :rgb565 }, 1, 65_535),
+  )
+
+  symbol = varied_symbol(edit rng, "a", width, height, some_states, 0.5)
+  (faulty, stale) = run_beside_model(edit rng, screen, [symbol], fault_count: 20)
+  expect faulty > 0 and stale > 0
+}
+
+test "one wrong pixel fails a standard symbol exactly if the model calls it essential" {
+  set_time_limit(120s)
+  symbols = standard_symbols()
+  symbol = symbols[each(0..13)]
+  screen = Screen { width: symbol.width + 1, height: symbol.height + 1, format: each(Format.all) }
+  diagram = Diagram(screen, [symbol], [Element { name: "a", symbol: symbol.name, x: 1, y: 1 }])
+  (painter, checker) = (Painter(diagram), Checker(diagram))
+  is_essential = List.filled_by(symbol.width * symbol.height, at => {
+    model.is_essential(screen.format, symbol, at)
+  })
+
+  var frame = screen.new_frame()
+  for face in symbol.faces {
+    painter.draw(edit frame, [face.state])
+    for at, should_fail in is_essential {
+      start = model.address(screen, 1 + at % symbol.width, 1 + at / symbol.width)
+      frame[start] ^= 1
+      expect checker.inspect(frame, [face.state]).is_empty() != should_fail
+      frame[start] ^= 1
+    }
   }
 }
