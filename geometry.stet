@@ -25,6 +25,11 @@ pub fn Rect.contains(self, other: Rect) -> Bool {
 pub fn Rect.overlaps(self, other: Rect) -> Bool {
   claim result or every x: Int, y: Int { not (@has(x, y) and other.has(x, y)) }
 
+  // If they do overlap, they share this pixel.
+  spec left = max(@x, other.x)
+  spec top = max(@y, other.y)
+  claim if result { @has(left, top) and other.has(left, top) }
+
   @x < other.right() and other.x < @right() and @y < other.bottom() and other.y < @bottom()
 }
 

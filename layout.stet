@@ -20,6 +20,7 @@ pub type Diagram {
   pub readonly distinctness: Distinctness,
 }
   claim @distinctness.is_met_by(@screen.format, @symbols)
+  claim have_unique_names(@symbols)
   claim are_sound(@placements, @screen, @symbols)
 
 pub type LayoutError =
@@ -46,7 +47,19 @@ pub fn Diagram.new(
   elements: [Element],
   distinctness: Distinctness = Distinctness {},
 ) -> Diagram fails LayoutError | TooAlike {
-  claim if succeeds { result.placements.size == elements.size }
+  claim succeeds
+    == (have_unique_names(old symbols)
+      and distinctness.is_met_by(screen.format, old symbols)
+      and can_place(elements, screen, old symbols))
+  claim if succeeds {
+    result.screen == screen
+      and result.symbols == old symbols
+      and result.distinctness == distinctness
+      and result.placements.size == elements.size
+      and every index, placed in result.placements {
+        placed.stands_for(elements[index], result.symbols)
+      }
+  }
 
   for index, symbol in symbols {
     if symbols[..index].any(earlier => earlier.name == symbol.name) {
@@ -64,6 +77,12 @@ fn place(elements: [Element], screen: Screen, symbols: [Symbol]) -> List<Placeme
   claim if succeeds {
     result.size == elements.size and are_sound(result, screen, symbols)
   }
+
+  claim if succeeds {
+    every index, placed in result { placed.stands_for(elements[index], symbols) }
+  }
+
+  claim succeeds == can_place(elements, screen, symbols)
 
   var placements = List<Placement>()
   for element in elements {
@@ -113,4 +132,35 @@ spec fn are_sound(placements: [Placement], screen: Screen, symbols: [Symbol]) ->
       and screen.area().contains(placed.area)
       and every earlier in 0..index { not placements[earlier].area.overlaps(placed.area) }
   }
+}
+
+spec fn have_unique_names(symbols: [Symbol]) -> Bool {
+  every index, symbol in symbols {
+    every earlier in 0..index { symbols[earlier].name != symbol.name }
+  }
+}
+
+// It has the element's name and position, and the symbol that the element asks for.
+spec fn Placement.stands_for(self, element: Element, symbols: [Symbol]) -> Bool {
+  @name == element.name
+    and @area.x == element.x
+    and @area.y == element.y
+    and @symbol_index < symbols.size
+    and symbols[@symbol_index].name == element.symbol
+}
+
+// Each element's symbol is in the set, would be wholly on the screen, and would overlap no other.
+spec fn can_place(elements: [Element], screen: Screen, symbols: [Symbol]) -> Bool {
+  every index, element in elements {
+    area_of(element, symbols) is some(area)
+      and screen.area().contains(area)
+      and every earlier in 0..index {
+        area_of(elements[earlier], symbols) is some(other) and not other.overlaps(area)
+      }
+  }
+}
+
+spec fn area_of(element: Element, symbols: [Symbol]) -> Rect? {
+  index = try symbols.find_where(symbol => symbol.name == element.symbol)
+  Rect(element.x, element.y, symbols[index].width, symbols[index].height)
 }

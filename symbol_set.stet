@@ -17,6 +17,7 @@ pub type Symbol {
   claim every face in @faces {
     face.picture.width == @width and face.picture.height == @height
   }
+  claim has_one_face_per_state(@faces)
 
 // Each case starts with the symbol's name.
 pub type SymbolError = too_few_states(Text) | repeated_state(Text, State) | mixed_sizes(Text)
@@ -32,6 +33,8 @@ SymbolError is Shown {
 }
 
 pub fn Symbol.new(name: Str, take faces: List<Face>) -> Symbol fails SymbolError {
+  claim if succeeds { result.name == name and result.faces == old faces }
+
   // With only one state, no pixel would be essential, and the symbol could never fail.
   if faces.size < 2 { fail :too_few_states(name) }
 
@@ -78,4 +81,10 @@ pub fn Symbol.is_essential(self, format: Format, x: Int, y: Int) -> Bool {
 
   first = format.encode(@faces[0].picture.at(x, y))
   @faces.any(face => format.encode(face.picture.at(x, y)) != first)
+}
+
+spec fn has_one_face_per_state(faces: [Face]) -> Bool {
+  every index, face in faces {
+    every earlier in 0..index { faces[earlier].state != face.state }
+  }
 }
