@@ -6,6 +6,10 @@ pub fn Color.new(red: u8, green: u8, blue: u8) -> Color { Color { red, green, bl
 
 // The largest difference between the two colors in any one channel.
 pub fn Color.contrast(self, other: Color) -> Int {
+  spec gaps = [@red - other.red, @green - other.green, @blue - other.blue]
+  claim every gap in gaps { -result <= gap <= result }
+  claim result >= 0 and any gap in gaps { gap == result or gap == -result }
+
   red = (Int(@red) - other.red).abs()
   green = (Int(@green) - other.green).abs()
   blue = (Int(@blue) - other.blue).abs()
@@ -20,7 +24,24 @@ pub table Format | pixel_bytes: Size | visible_bits: u32 {
   xrgb8888       | 4                 | 0xff_ffff
 }
 
+// What claims mean by a pixel having a color. It's written without `encode`, to be a check on that.
+pub spec fn Format.stores(self, bytes: [u8], at: Int, color: Color) -> Bool {
+  match self {
+    :rgb565 => byte_at(bytes, at) == color.green / 4 % 8 * 32 + color.blue / 8
+      and byte_at(bytes, at + 1) == color.red / 8 * 8 + color.green / 32
+    :rgb888 | :xrgb8888 => byte_at(bytes, at) == color.blue
+      and byte_at(bytes, at + 1) == color.green
+      and byte_at(bytes, at + 2) == color.red
+  }
+}
+
+pub spec fn byte_at(bytes: [u8], at: Int) -> u8 {
+  if 0 <= at < bytes.size { bytes[at] } else { 0 }
+}
+
 pub fn Format.encode(self, color: Color) -> u32 {
+  claim @stores(result.le_bytes(), 0, color) and (result & ~@visible_bits) == 0
+
   (red, green, blue) = (u32(color.red), u32(color.green), u32(color.blue))
   match self {
     :rgb565 => ((red >> 3) << 11) | ((green >> 2) << 5) | (blue >> 3)
@@ -38,7 +59,12 @@ pub fn Format.decode(self, pixel: u32) -> Color {
 }
 
 // The color that appears when this one is drawn, which differs if the format has too few bits.
-pub fn Format.shown(self, color: Color) -> Color { @decode(@encode(color)) }
+pub fn Format.shown(self, color: Color) -> Color {
+  claim if self is not :rgb565 { result == color }
+  claim result.contrast(color) <= 7
+
+  @decode(@encode(color))
+}
 
 // Stretches the low `count` bits to eight by repeating them, so that all ones becomes 255.
 fn widen(bits: u32, count: Int) -> u8 {

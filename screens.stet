@@ -16,15 +16,28 @@ pub fn Screen.frame_size(self) -> Size { @stride() * @height }
 // Returns a black frame.
 pub fn Screen.new_frame(self) -> List<u8> { List.filled(@frame_size(), u8(0)) }
 
+// What claims mean by a pixel's place in a frame. It's `offset`, for any x and y.
+pub spec fn Screen.address(self, x: Int, y: Int) -> Int {
+  y * (@width * @format.pixel_bytes + @padding) + x * @format.pixel_bytes
+}
+
+pub spec fn Screen.shows(self, frame: [u8], x: Int, y: Int, color: Color) -> Bool {
+  @format.stores(frame, @address(x, y), color)
+}
+
 // The position in a frame of a pixel's first byte.
 pub fn Screen.offset(self, x: Int, y: Int) -> Size {
   require @area().has(x, y)
+  claim result == @address(x, y) and result + @format.pixel_bytes <= @frame_size()
 
   y * @stride() + x * @format.pixel_bytes
 }
 
 pub fn Screen.pixel(self, frame: [u8], x: Int, y: Int) -> Color {
   require frame.size == @frame_size(), @area().has(x, y)
+  claim every color: Color {
+    @shows(frame, x, y, color) == (result == @format.shown(color))
+  }
 
   at = @offset(x, y)
   @format.decode(u32(frame[at..at + @format.pixel_bytes].load_le64_padded()))
@@ -32,6 +45,10 @@ pub fn Screen.pixel(self, frame: [u8], x: Int, y: Int) -> Color {
 
 pub fn Screen.set_pixel(self, edit frame: [u8], x: Int, y: Int, color: Color) {
   require frame.size == @frame_size(), @area().has(x, y)
+  claim @shows(frame, x, y, color)
+  claim every at in 0..frame.size {
+    0 <= at - @address(x, y) < @format.pixel_bytes or frame[at] == (old frame)[at]
+  }
 
   at = @offset(x, y)
   bytes = @format.encode(color).le_bytes()
