@@ -3,9 +3,12 @@
 // The masks come from the Diagram and never from the painter, so that a mistake in drawing isn't
 // repeated in checking.
 
+part proofs/checking
+
 import ./geometry { Rect }
 import ./layout { Diagram, FrameError, check_sizes }
-import ./pictures { unknown_color, unknown_period }
+import ./pictures { Picture, unknown_color, unknown_period }
+import ./rules { has_picture, shows_picture, shows_state }
 import ./screens { Screen }
 import ./signaling { State }
 import ./symbol_set { Symbol }
@@ -24,14 +27,19 @@ type Site { symbol_index: Size, origin: Size, area: Rect }
 
 // A checker remembers nothing about earlier frames, so no verdict can go stale.
 pub type Checker {
+  pub readonly diagram: ProofOnly<Diagram>,
   screen: Screen,
   masks: List<List<StateMask>>,
   sites: List<Site>,
   pattern: List<u8>,
 }
+  claim @screen == @diagram.screen
+  claim are_sites_of(@sites, @diagram)
+  claim @masks.size == @diagram.symbols.size
+    and every index, symbol in @diagram.symbols { are_masks_of(@masks[index], @screen, symbol) }
 
 pub fn Checker.new(diagram: Diagram) -> Checker {
-  claim result.sites.size == diagram.placements.size
+  claim result.diagram == diagram
 
   screen = diagram.screen
   sites = diagram.placements.map(placed => Site {
@@ -41,10 +49,12 @@ pub fn Checker.new(diagram: Diagram) -> Checker {
   })
 
   masks = diagram.symbols.map(symbol => masks_of(screen, symbol))
-  Checker { screen, masks, sites, pattern: unknown_strip(screen) }
+  Checker { diagram: proof_only(diagram), screen, masks, sites, pattern: unknown_strip(screen) }
 }
 
 fn masks_of(screen: Screen, symbol: Symbol) -> List<StateMask> {
+  claim are_masks_of(result, screen, symbol)
+
   symbol.faces.map(face => StateMask {
     state: face.state,
     mask: Mask(screen, symbol, face.picture),
@@ -66,8 +76,12 @@ fn unknown_strip(screen: Screen) -> List<u8> {
 // each of them, in the layout's order. Call it after all other drawing, just before the frame is
 // shown.
 pub fn Checker.check(self, edit frame: [u8], states: [State]) -> List<Alarm> fails FrameError {
-  claim succeeds == (frame.size == @screen.frame_size() and states.size == @sites.size)
-  claim if succeeds { @lists_failures(result, @sites.size, old frame, states) }
+  claim succeeds
+    == (frame.size == @diagram.screen.frame_size() and states.size == @diagram.placements.size)
+  claim if succeeds {
+    lists_failures(@diagram, result, states.size, old frame, states)
+  }
+
   claim if fails or result.is_empty() { frame == old frame }
 
   alarms = @inspect(frame, states)
@@ -78,24 +92,39 @@ pub fn Checker.check(self, edit frame: [u8], states: [State]) -> List<Alarm> fai
 // Returns the alarms that `check` would, but covers nothing. It's for a frame that can only be
 // read.
 pub fn Checker.inspect(self, frame: [u8], states: [State]) -> List<Alarm> fails FrameError {
-  claim succeeds == (frame.size == @screen.frame_size() and states.size == @sites.size)
-  claim if succeeds { @lists_failures(result, @sites.size, frame, states) }
+  claim succeeds
+    == (frame.size == @diagram.screen.frame_size() and states.size == @diagram.placements.size)
+  claim if succeeds { lists_failures(@diagram, result, states.size, frame, states) }
 
   check_sizes(@screen, @sites.size, frame, states)
 
   var alarms = List<Alarm>()
-  for element, site in @sites {
-    if @failure(site, frame, states[element]) is some(reason) {
-      alarms.push(Alarm { element, reason })
-    }
+  for element, state in states {
+    invariant lists_failures(@diagram, alarms, element, frame, states)
+
+    if @failure(element, frame, state) is some(reason) { alarms.push(Alarm { element, reason }) }
   }
 
   alarms
 }
 
-fn Checker.failure(self, site: Site, frame: [u8], state: State) -> Reason? {
+fn Checker.failure(self, element: Size, frame: [u8], state: State) -> Reason? {
+  proved require element < @sites.size, frame.size == @screen.frame_size()
+  claim (result is none) == shows_state(@diagram, frame, element, state)
+  claim (result == :no_picture) == not has_picture(@diagram, element, state)
+
+  site = @sites[element]
+  spec symbol = @diagram.symbols[site.symbol_index]
+  prove symbol.width <= @screen.width and are_masks_of(@masks[site.symbol_index], @screen, symbol)
   wanted = @masks[site.symbol_index].first_where(candidate => candidate.state == state)
     else return :no_picture
+  prove every index, face in symbol.faces {
+    @masks[site.symbol_index][index].mask.accepts(frame[site.origin..])
+      == shows_picture(@screen, frame, site.area.x, site.area.y, symbol, face.picture)
+  } by {
+    corner_moves(@screen, frame, site.area.x, site.area.y, symbol, face.picture)
+  }
+
   if wanted.mask.matches(frame, site.origin) { none } else { :wrong_pixels }
 }
 
@@ -107,22 +136,26 @@ fn Checker.cover(self, edit frame: [u8], site: Site) {
   }
 }
 
-// Of the first `count` elements, each one that fails has an alarm, and no other has.
-spec fn Checker.lists_failures(
-  self,
+// Of the first `count` elements, each one that doesn't show its state has one alarm, in the
+// layout's order, and no other has any.
+spec fn lists_failures(
+  diagram: Diagram,
   alarms: [Alarm],
   count: Int,
   frame: [u8],
   states: [State],
 ) -> Bool {
-  count <= @sites.size
+  count <= diagram.placements.size
     and count <= states.size
     and (every alarm in alarms {
       alarm.element < count
-        and @failure(@sites[alarm.element], frame, states[alarm.element]) == alarm.reason
+        and not shows_state(diagram, frame, alarm.element, states[alarm.element])
+        and (alarm.reason is :wrong_pixels)
+          == has_picture(diagram, alarm.element, states[alarm.element])
     })
-    and every element in 0..count {
-      @failure(@sites[element], frame, states[element]) is none
+    and (every element in 0..count {
+      shows_state(diagram, frame, element, states[element])
         or any alarm in alarms { alarm.element == element }
-    }
+    })
+    and every index in 1..alarms.size { alarms[index - 1].element < alarms[index].element }
 }

@@ -1,8 +1,31 @@
 // What the checker's rules mean, in pixels. Only claims use this, and it knows nothing of masks.
 
+import ./layout { Diagram }
 import ./pictures { Picture }
 import ./screens { Screen }
+import ./signaling { State }
 import ./symbol_set { Symbol }
+
+// The element's own place in the frame has the essential pixels of its symbol's picture for a
+// state.
+pub spec fn shows_state(diagram: Diagram, frame: [u8], element: Int, state: State) -> Bool {
+  require 0 <= element < diagram.placements.size
+
+  placed = diagram.placements[element]
+  symbol = diagram.symbols[placed.symbol_index]
+  any face in symbol.faces {
+    face.state == state
+      and shows_picture(diagram.screen, frame, placed.area.x, placed.area.y, symbol, face.picture)
+  }
+}
+
+pub spec fn has_picture(diagram: Diagram, element: Int, state: State) -> Bool {
+  require 0 <= element < diagram.placements.size
+
+  any face in diagram.symbols[diagram.placements[element].symbol_index].faces {
+    face.state == state
+  }
+}
 
 // Every essential pixel is the picture's, for a symbol whose corner is at `left` and `top`.
 pub spec fn shows_picture(
