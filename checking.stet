@@ -5,10 +5,11 @@
 
 part proofs/checking
 
+import ./colors { Color, byte_at }
 import ./geometry { Rect }
 import ./layout { Diagram, FrameError, check_sizes }
 import ./pictures { Picture, unknown_color, unknown_period }
-import ./rules { has_picture, shows_picture, shows_state }
+import ./rules { has_picture, is_covered, is_in_area, shows_picture, shows_state }
 import ./screens { Screen }
 import ./signaling { State }
 import ./symbol_set { Symbol }
@@ -34,6 +35,7 @@ pub type Checker {
   pattern: List<u8>,
 }
   claim @screen == @diagram.screen
+  claim is_unknown_strip(@pattern, @screen)
   claim are_sites_of(@sites, @diagram)
   claim @masks.size == @diagram.symbols.size
     and every index, symbol in @diagram.symbols { are_masks_of(@masks[index], @screen, symbol) }
@@ -63,10 +65,20 @@ fn masks_of(screen: Screen, symbol: Symbol) -> List<StateMask> {
 
 // Rows of the screen that are filled with the unknown pattern, up to where it repeats.
 fn unknown_strip(screen: Screen) -> List<u8> {
+  claim is_unknown_strip(result, screen)
+
   strip = Screen { ..screen, height: unknown_period }
   var bytes = strip.new_frame()
   for y in 0..strip.height {
-    for x in 0..strip.width { strip.set_pixel(edit bytes, x, y, unknown_color(x, y)) }
+    invariant is_unknown_up_to(0, y, bytes, screen)
+
+    for x in 0..strip.width {
+      invariant is_unknown_up_to(x, y, bytes, screen)
+
+      spec before = bytes
+      strip.set_pixel(edit bytes, x, y, unknown_color(x, y))
+      proof next_pixel_is_unknown(x, y, before, bytes, screen)
+    }
   }
 
   bytes
@@ -84,8 +96,35 @@ pub fn Checker.check(self, edit frame: [u8], states: [State]) -> List<Alarm> fai
 
   claim if fails or result.is_empty() { frame == old frame }
 
+  // Each symbol that fails is wholly covered, and no other byte of the frame changes.
+  claim if succeeds { covers_just(@diagram, result, old frame, frame) }
+
+  // So no cover spoils a symbol that passed.
+  claim if succeeds {
+    every element, state in states {
+      if shows_state(@diagram, old frame, element, state) {
+        shows_state(@diagram, frame, element, state)
+      }
+    }
+  }
+
   alarms = @inspect(frame, states)
-  for alarm in alarms { @cover(edit frame, @sites[alarm.element]) }
+  for index, alarm in alarms {
+    invariant covers_just(@diagram, alarms[..index], old frame, frame)
+
+    spec before = frame
+    @cover(edit frame, @sites[alarm.element])
+    proof one_more_cover(@diagram, alarms, index, old frame, before, frame)
+  }
+
+  prove every element, state in states {
+    if shows_state(@diagram, old frame, element, state) {
+      shows_state(@diagram, frame, element, state)
+    }
+  } by {
+    covers_spare(@diagram, alarms, old frame, frame, element, state)
+  }
+
   alarms
 }
 
@@ -129,11 +168,35 @@ fn Checker.failure(self, element: Size, frame: [u8], state: State) -> Reason? {
 }
 
 fn Checker.cover(self, edit frame: [u8], site: Site) {
+  proved require frame.size == @screen.frame_size(), @screen.area().contains(site.area)
+  proved require site.origin == @screen.address(site.area.x, site.area.y)
+  claim is_covered(@screen, frame, site.area)
+  claim differ_only_in(site.area, @screen, old frame, frame)
+
   (stride, row_size) = (@screen.stride(), site.area.width * @screen.format.pixel_bytes)
   for y in 0..site.area.height {
+    invariant are_rows_covered(y, @screen, frame, site.area)
+    invariant differ_only_in(site.area, @screen, old frame, frame)
+
+    spec before = frame
     pattern_row = @pattern[y % unknown_period * stride..][..row_size]
     frame[site.origin + y * stride..][..row_size].copy_from(pattern_row)
+    proof one_more_row(y, @screen, @pattern, before, frame, site.area)
   }
+}
+
+// Each alarm's symbol is covered in `after`, and every byte outside those is as it was.
+spec fn covers_just(diagram: Diagram, alarms: [Alarm], before: [u8], after: [u8]) -> Bool {
+  after.size == before.size
+    and (every alarm in alarms {
+      alarm.element < diagram.placements.size
+        and is_covered(diagram.screen, after, diagram.placements[alarm.element].area)
+    })
+    and every at in 0..after.size {
+      after[at] == before[at] or any alarm in alarms {
+        is_in_area(diagram.screen, at, diagram.placements[alarm.element].area)
+      }
+    }
 }
 
 // Of the first `count` elements, each one that doesn't show its state has one alarm, in the

@@ -41,6 +41,10 @@ pub const unknown_period = 2 * square_size
 // from the symbol's corner, so the pattern that setup compares with its states is the one that's
 // drawn.
 pub fn unknown_color(x: Int, y: Int) -> Color {
+  claim if x >= 0 and y >= 0 {
+    result == Color(255, if (x % 8 < 4) == (y % 8 < 4) { 0 } else { 255 }, 255)
+  }
+
   is_magenta = (x / square_size + y / square_size) % 2 == 0
   if is_magenta { Color(255, 0, 255) } else { Color(255, 255, 255) }
 }

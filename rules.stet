@@ -1,7 +1,8 @@
 // What the checker's rules mean, in pixels. Only claims use this, and it knows nothing of masks.
 
+import ./geometry { Rect }
 import ./layout { Diagram }
-import ./pictures { Picture }
+import ./pictures { Picture, unknown_color }
 import ./screens { Screen }
 import ./signaling { State }
 import ./symbol_set { Symbol }
@@ -45,4 +46,20 @@ pub spec fn shows_picture(
         }
       }
     }
+}
+
+// Every pixel of the area has the unknown pattern.
+pub spec fn is_covered(screen: Screen, frame: [u8], area: Rect) -> Bool {
+  every y in 0..area.height {
+    every x in 0..area.width {
+      screen.shows(frame, area.x + x, area.y + y, unknown_color(x, y))
+    }
+  }
+}
+
+// The byte at this position in a frame belongs to one of the area's pixels.
+pub spec fn is_in_area(screen: Screen, at: Int, area: Rect) -> Bool {
+  any y in area.y..area.bottom() {
+    screen.address(area.x, y) <= at < screen.address(area.right(), y)
+  }
 }

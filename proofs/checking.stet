@@ -48,3 +48,229 @@ proof fn corner_moves(
     }
   }
 }
+
+spec fn is_unknown_strip(bytes: [u8], screen: Screen) -> Bool {
+  is_unknown_up_to(0, unknown_period, bytes, screen)
+}
+
+spec fn is_unknown_up_to(column: Int, row: Int, bytes: [u8], screen: Screen) -> Bool {
+  bytes.size == unknown_period * screen.stride() and every y in 0..unknown_period {
+    every x in 0..screen.width {
+      if y < row or (y == row and x < column) { screen.shows(bytes, x, y, unknown_color(x, y)) }
+    }
+  }
+}
+
+// Pixels are stored in the order that they're read, and a row ends before the next one starts.
+proof fn addresses_rise(screen: Screen, x: Int, y: Int, later_x: Int, later_y: Int) {
+  claim if (y == later_y and x <= later_x) or (y < later_y and x <= screen.width and 0 <= later_x) {
+    screen.address(x, y) <= screen.address(later_x, later_y)
+  }
+
+  claim screen.address(x + 1, y) == screen.address(x, y) + screen.format.pixel_bytes
+
+  scaling_keeps_order(y, later_y, screen.stride())
+  scaling_keeps_order(x, later_x, screen.format.pixel_bytes)
+}
+
+proof fn next_pixel_is_unknown(column: Int, row: Int, before: [u8], after: [u8], screen: Screen) {
+  require 0 <= column < screen.width, 0 <= row < unknown_period, after.size == before.size
+  require is_unknown_up_to(column, row, before, screen)
+  require screen.shows(after, column, row, unknown_color(column, row))
+  require every at in 0..after.size { at >= screen.address(column, row) or after[at] == before[at] }
+  claim is_unknown_up_to(column + 1, row, after, screen)
+
+  prove every y in 0..unknown_period {
+    every x in 0..screen.width {
+      if y < row or (y == row and x < column) { screen.shows(after, x, y, unknown_color(x, y)) }
+    }
+  } by {
+    addresses_rise(screen, x, y, x, y)
+    addresses_rise(screen, x + 1, y, column, row)
+  }
+}
+
+spec fn are_rows_covered(count: Int, screen: Screen, frame: [u8], area: Rect) -> Bool {
+  every y in 0..area.height {
+    every x in 0..area.width {
+      if y < count {
+        screen.shows(frame, area.x + x, area.y + y, unknown_color(x, y))
+      }
+    }
+  }
+}
+
+spec fn differ_only_in(area: Rect, screen: Screen, before: [u8], after: [u8]) -> Bool {
+  after.size == before.size
+    and every at in 0..after.size { after[at] == before[at] or is_in_area(screen, at, area) }
+}
+
+proof fn one_more_row(
+  row: Int,
+  screen: Screen,
+  pattern: [u8],
+  before: [u8],
+  after: [u8],
+  area: Rect,
+) {
+  spec start = screen.address(area.x, area.y + row)
+  spec source = screen.address(0, row % unknown_period)
+  spec size = area.width * screen.format.pixel_bytes
+
+  require 0 <= row < area.height, screen.area().contains(area), is_unknown_strip(pattern, screen)
+  require are_rows_covered(row, screen, before, area)
+  require after.size == before.size, 0 <= start, start + size <= after.size
+  require every at in 0..after.size {
+    after[at]
+      == if start <= at < start + size { byte_at(pattern, source + at - start) } else { before[at] }
+  }
+
+  claim are_rows_covered(row + 1, screen, after, area)
+  claim differ_only_in(area, screen, before, after)
+
+  prove start + size == screen.address(area.right(), area.y + row)
+  prove every y in 0..row {
+    every x in 0..area.width {
+      screen.shows(after, area.x + x, area.y + y, unknown_color(x, y))
+    }
+  } by {
+    addresses_rise(screen, area.x + x, area.y + y, 0, 0)
+    addresses_rise(screen, area.x + x + 1, area.y + y, area.x, area.y + row)
+  }
+
+  prove every x in 0..area.width {
+    screen.shows(after, area.x + x, area.y + row, unknown_color(x, row))
+  } by {
+    prove unknown_color(x, row) == unknown_color(x, row % unknown_period)
+    prove screen.shows(pattern, x, row % unknown_period, unknown_color(x, row % unknown_period))
+    spec along = x * screen.format.pixel_bytes
+    prove 0 <= along and along + screen.format.pixel_bytes <= size
+    prove screen.address(area.x + x, area.y + row) == start + along
+    prove screen.address(x, row % unknown_period) == source + along
+  }
+}
+
+// A pixel that's outside an area shares no byte with it.
+proof fn bytes_are_apart(screen: Screen, area: Rect, x: Int, y: Int) {
+  require screen.area().contains(area), 0 <= x < screen.width, not area.has(x, y)
+  claim every at in screen.address(x, y)..screen.address(x, y) + screen.format.pixel_bytes {
+    not is_in_area(screen, at, area)
+  }
+
+  prove every row in area.y..area.bottom() {
+    screen.address(x, y) + screen.format.pixel_bytes <= screen.address(area.x, row)
+      or screen.address(area.right(), row) <= screen.address(x, y)
+  } by {
+    addresses_rise(screen, x, y, x, y)
+    addresses_rise(screen, x + 1, y, area.x, row)
+    addresses_rise(screen, area.right(), row, x, y)
+  }
+}
+
+// The two frames have the same bytes for a pixel.
+spec fn is_pixel_kept(screen: Screen, before: [u8], after: [u8], x: Int, y: Int) -> Bool {
+  every at in screen.address(x, y)..screen.address(x, y) + screen.format.pixel_bytes {
+    byte_at(after, at) == byte_at(before, at)
+  }
+}
+
+proof fn kept_pixel_looks_the_same(
+  screen: Screen,
+  before: [u8],
+  after: [u8],
+  x: Int,
+  y: Int,
+  color: Color,
+) {
+  require is_pixel_kept(screen, before, after, x, y)
+  claim screen.shows(after, x, y, color) == screen.shows(before, x, y, color)
+}
+
+proof fn one_more_cover(
+  diagram: Diagram,
+  alarms: [Alarm],
+  index: Int,
+  first: [u8],
+  before: [u8],
+  after: [u8],
+) {
+  require 0 <= index < alarms.size, alarms[index].element < diagram.placements.size
+  require covers_just(diagram, alarms[..index], first, before)
+  require is_covered(diagram.screen, after, diagram.placements[alarms[index].element].area)
+  require differ_only_in(
+    diagram.placements[alarms[index].element].area,
+    diagram.screen,
+    before,
+    after,
+  )
+  claim covers_just(diagram, alarms[..index + 1], first, after)
+
+  prove every alarm in alarms[..index] {
+    is_covered(diagram.screen, after, diagram.placements[alarm.element].area)
+  } by {
+    if alarm.element != alarms[index].element {
+      cover_is_kept(
+        diagram.screen,
+        diagram.placements[alarm.element].area,
+        diagram.placements[alarms[index].element].area,
+        before,
+        after,
+      )
+    }
+  }
+}
+
+proof fn cover_is_kept(screen: Screen, area: Rect, other: Rect, before: [u8], after: [u8]) {
+  require screen.area().contains(area), screen.area().contains(other), not area.overlaps(other)
+  require is_covered(screen, before, area), differ_only_in(other, screen, before, after)
+  claim is_covered(screen, after, area)
+
+  prove every y in 0..area.height {
+    every x in 0..area.width {
+      screen.shows(after, area.x + x, area.y + y, unknown_color(x, y))
+    }
+  } by {
+    bytes_are_apart(screen, other, area.x + x, area.y + y)
+    kept_pixel_looks_the_same(screen, before, after, area.x + x, area.y + y, unknown_color(x, y))
+  }
+}
+
+proof fn covers_spare(
+  diagram: Diagram,
+  alarms: [Alarm],
+  before: [u8],
+  after: [u8],
+  element: Int,
+  state: State,
+) {
+  require 0 <= element < diagram.placements.size, covers_just(diagram, alarms, before, after)
+  require every alarm in alarms { alarm.element != element }
+  claim shows_state(diagram, after, element, state) == shows_state(diagram, before, element, state)
+
+  spec screen = diagram.screen
+  spec area = diagram.placements[element].area
+  prove every y in 0..area.height {
+    every x in 0..area.width { is_pixel_kept(screen, before, after, area.x + x, area.y + y) }
+  } by {
+    prove every alarm in alarms {
+      every at in screen.address(area.x + x, area.y + y)
+          ..screen.address(area.x + x, area.y + y) + screen.format.pixel_bytes {
+        not is_in_area(screen, at, diagram.placements[alarm.element].area)
+      }
+    } by {
+      bytes_are_apart(screen, diagram.placements[alarm.element].area, area.x + x, area.y + y)
+    }
+  }
+
+  spec symbol = diagram.symbols[diagram.placements[element].symbol_index]
+  prove every face in symbol.faces {
+    every y in 0..area.height {
+      every x in 0..area.width {
+        screen.shows(after, area.x + x, area.y + y, face.picture.at(x, y))
+          == screen.shows(before, area.x + x, area.y + y, face.picture.at(x, y))
+      }
+    }
+  } by {
+    kept_pixel_looks_the_same(screen, before, after, area.x + x, area.y + y, face.picture.at(x, y))
+  }
+}
