@@ -5,9 +5,10 @@
 
 part proofs/checking
 
-import ./colors { Color, byte_at }
+import ./colors { Color, Format, byte_at }
 import ./geometry { Rect }
 import ./layout { Diagram, FrameError, check_sizes }
+import ./likeness { differs_from_unknown }
 import ./pictures { Picture, unknown_color, unknown_period }
 import ./rules { has_picture, is_covered, is_in_area, shows_picture, shows_state }
 import ./screens { Screen }
@@ -108,6 +109,13 @@ pub fn Checker.check(self, edit frame: [u8], states: [State]) -> List<Alarm> fai
     }
   }
 
+  // And a symbol that's covered passes for no state at all.
+  claim if succeeds {
+    every alarm in result {
+      every state: State { not shows_state(@diagram, frame, alarm.element, state) }
+    }
+  }
+
   alarms = @inspect(frame, states)
   for index, alarm in alarms {
     invariant covers_just(@diagram, alarms[..index], old frame, frame)
@@ -123,6 +131,12 @@ pub fn Checker.check(self, edit frame: [u8], states: [State]) -> List<Alarm> fai
     }
   } by {
     covers_spare(@diagram, alarms, old frame, frame, element, state)
+  }
+
+  prove every alarm in alarms {
+    every state: State { not shows_state(@diagram, frame, alarm.element, state) }
+  } by {
+    cover_shows_no_state(@diagram, frame, alarm.element, state)
   }
 
   alarms

@@ -81,12 +81,22 @@ fn Distinctness.look_alike(self, format: Format, a: Picture, b: Picture) -> Bool
 // from the pattern only elsewhere would pass while it was covered.
 fn Distinctness.looks_unknown(self, format: Format, symbol: Symbol, picture: Picture) -> Bool {
   require picture.width == symbol.width, picture.height == symbol.height
+  claim result == (@unlike_unknown(format, symbol, picture, symbol.height) < @min_pixels)
+  claim result or differs_from_unknown(format, symbol, picture)
 
   var differing = 0
   for y in 0..symbol.height {
+    invariant differing == @unlike_unknown(format, symbol, picture, y) and differing < @min_pixels
+
     for x in 0..symbol.width {
+      invariant differing
+        == @unlike_unknown(format, symbol, picture, y)
+          + @unlike_unknown_in_row(format, symbol, picture, y, x)
+      invariant differing < @min_pixels
+
       if not symbol.is_essential(format, x, y) { continue }
       differing += Int(@tells_apart(format, picture.at(x, y), unknown_color(x, y)))
+      proof count_only_grows(self, format, symbol, picture, x + 1, y)
       if differing >= @min_pixels { return false }
     }
   }
@@ -121,4 +131,64 @@ spec fn Distinctness.differences(self, format: Format, a: Picture, b: Picture, c
   range_list(0, count).count(at => {
     at < a.pixels.size and at < b.pixels.size and @tells_apart(format, a.pixels[at], b.pixels[at])
   })
+}
+
+// How many essential pixels of the first `count` rows clearly differ from the unknown pattern.
+spec fn Distinctness.unlike_unknown(
+  self,
+  format: Format,
+  symbol: Symbol,
+  picture: Picture,
+  count: Int,
+) -> Int {
+  range_list(0, count).sum(y => @unlike_unknown_in_row(format, symbol, picture, y, symbol.width))
+}
+
+// The same, for the first `count` pixels of one row.
+spec fn Distinctness.unlike_unknown_in_row(
+  self,
+  format: Format,
+  symbol: Symbol,
+  picture: Picture,
+  y: Int,
+  count: Int,
+) -> Int {
+  range_list(0, count).count(x => {
+    0 <= x < min(symbol.width, picture.width)
+      and 0 <= y < min(symbol.height, picture.height)
+      and symbol.is_essential(format, x, y)
+      and @tells_apart(format, picture.at(x, y), unknown_color(x, y))
+  })
+}
+
+// Some essential pixel of the picture is stored differently from the unknown pattern's.
+pub spec fn differs_from_unknown(format: Format, symbol: Symbol, picture: Picture) -> Bool {
+  picture.width == symbol.width and picture.height == symbol.height and any y in 0..symbol.height {
+    any x in 0..symbol.width {
+      symbol.is_essential(format, x, y)
+        and format.encode(picture.at(x, y)) != format.encode(unknown_color(x, y))
+    }
+  }
+}
+
+// So `looks_unknown` can stop as soon as it has counted enough.
+proof fn count_only_grows(
+  rule: Distinctness,
+  format: Format,
+  symbol: Symbol,
+  picture: Picture,
+  x: Int,
+  y: Int,
+) {
+  require 0 <= x <= symbol.width, 0 <= y < symbol.height
+  claim rule.unlike_unknown(format, symbol, picture, y)
+      + rule.unlike_unknown_in_row(format, symbol, picture, y, x)
+    <= rule.unlike_unknown(format, symbol, picture, symbol.height)
+
+  range_list_join(0, x, symbol.width)
+  range_list_join(0, y + 1, symbol.height)
+  prove rule.unlike_unknown_in_row(format, symbol, picture, y, x)
+    <= rule.unlike_unknown_in_row(format, symbol, picture, y, symbol.width)
+  prove rule.unlike_unknown(format, symbol, picture, y + 1)
+    <= rule.unlike_unknown(format, symbol, picture, symbol.height)
 }

@@ -274,3 +274,39 @@ proof fn covers_spare(
     kept_pixel_looks_the_same(screen, before, after, area.x + x, area.y + y, face.picture.at(x, y))
   }
 }
+
+// Setup saw that each picture has an essential pixel which isn't the unknown pattern's.
+proof fn cover_shows_no_state(diagram: Diagram, frame: [u8], element: Int, state: State) {
+  require 0 <= element < diagram.placements.size
+  require is_covered(diagram.screen, frame, diagram.placements[element].area)
+  claim not shows_state(diagram, frame, element, state)
+
+  spec screen = diagram.screen
+  spec area = diagram.placements[element].area
+  spec symbol = diagram.symbols[diagram.placements[element].symbol_index]
+  prove every face in symbol.faces {
+    not shows_picture(screen, frame, area.x, area.y, symbol, face.picture)
+  } by {
+    prove differs_from_unknown(screen.format, symbol, face.picture)
+    prove every y in 0..area.height {
+      every x in 0..area.width {
+        if screen.shows(frame, area.x + x, area.y + y, face.picture.at(x, y)) {
+          screen.format.encode(face.picture.at(x, y)) == screen.format.encode(unknown_color(x, y))
+        }
+      }
+    } by {
+      pixel_has_one_color(
+        screen.format,
+        frame,
+        screen.address(area.x + x, area.y + y),
+        face.picture.at(x, y),
+        unknown_color(x, y),
+      )
+    }
+  }
+}
+
+proof fn pixel_has_one_color(format: Format, bytes: [u8], at: Int, a: Color, b: Color) {
+  require format.stores(bytes, at, a), format.stores(bytes, at, b)
+  claim format.encode(a) == format.encode(b)
+}
