@@ -122,7 +122,9 @@ pub spec fn Distinctness.is_met_by(self, format: Format, symbols: [Symbol]) -> B
 
 spec fn Distinctness.separates(self, format: Format, first: Symbol, second: Symbol) -> Bool {
   every a in first.faces {
-    every b in second.faces { not @confuses(format, a, b) }
+    every b in second.faces {
+      a.state == b.state or not @look_alike(format, a.picture, b.picture)
+    }
   }
 }
 
@@ -191,4 +193,34 @@ proof fn count_only_grows(
     <= rule.unlike_unknown_in_row(format, symbol, picture, y, symbol.width)
   prove rule.unlike_unknown(format, symbol, picture, y + 1)
     <= rule.unlike_unknown(format, symbol, picture, symbol.height)
+}
+
+// In a set that was accepted, any two states of a symbol differ in an essential pixel.
+pub proof fn differing_pixel_exists(
+  rule: Distinctness,
+  format: Format,
+  symbol: Symbol,
+  a: Face,
+  b: Face,
+) {
+  require rule.separates(format, symbol, symbol)
+  require symbol.faces.has(a), symbol.faces.has(b), a.state != b.state
+  claim any y in 0..symbol.height {
+    any x in 0..symbol.width {
+      symbol.is_essential(format, x, y)
+        and format.encode(a.picture.at(x, y)) != format.encode(b.picture.at(x, y))
+    }
+  }
+
+  spec size = a.picture.pixels.size
+  prove rule.differences(format, a.picture, b.picture, size) >= 1
+  if range_list(0, size)
+        .first_where(at => rule.tells_apart(format, a.picture.pixels[at], b.picture.pixels[at]))
+      is some(at) {
+    spec x = at % symbol.width
+    spec y = at / symbol.width
+    prove 0 <= y < symbol.height and y * symbol.width + x == at
+    prove format.encode(a.picture.at(x, y)) != format.encode(b.picture.at(x, y))
+    prove symbol.is_essential(format, x, y)
+  }
 }

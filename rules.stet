@@ -1,7 +1,9 @@
-// What the checker's rules mean, in pixels. Only claims use this, and it knows nothing of masks.
+// What the checker's rules mean in pixels, and what follows from them. Only claims use this, and it
+// knows nothing of masks.
 
 import ./geometry { Rect }
 import ./layout { Diagram }
+import ./likeness { differing_pixel_exists }
 import ./pictures { Picture, unknown_color }
 import ./screens { Screen }
 import ./signaling { State }
@@ -61,5 +63,46 @@ pub spec fn is_covered(screen: Screen, frame: [u8], area: Rect) -> Bool {
 pub spec fn is_in_area(screen: Screen, at: Int, area: Rect) -> Bool {
   any y in area.y..area.bottom() {
     screen.address(area.x, y) <= at < screen.address(area.right(), y)
+  }
+}
+
+// No frame passes for two states of one element. So a symbol that still shows an earlier state, or
+// that was drawn in the wrong one, always fails.
+pub proof fn shows_one_state(diagram: Diagram, frame: [u8], element: Int, a: State, b: State) {
+  require 0 <= element < diagram.placements.size, a != b
+  claim not (shows_state(diagram, frame, element, a) and shows_state(diagram, frame, element, b))
+
+  spec area = diagram.placements[element].area
+  spec symbol = diagram.symbols[diagram.placements[element].symbol_index]
+  prove every first in symbol.faces {
+    every second in symbol.faces {
+      if first.state != second.state {
+        not (shows_picture(diagram.screen, frame, area.x, area.y, symbol, first.picture)
+          and shows_picture(diagram.screen, frame, area.x, area.y, symbol, second.picture))
+      }
+    }
+  } by {
+    differing_pixel_exists(diagram.distinctness, diagram.screen.format, symbol, first, second)
+    shows_one_picture(diagram.screen, frame, area, symbol, first.picture, second.picture)
+  }
+}
+
+proof fn shows_one_picture(
+  screen: Screen,
+  frame: [u8],
+  area: Rect,
+  symbol: Symbol,
+  a: Picture,
+  b: Picture,
+) {
+  claim if shows_picture(screen, frame, area.x, area.y, symbol, a)
+      and shows_picture(screen, frame, area.x, area.y, symbol, b) {
+    every y in 0..symbol.height {
+      every x in 0..symbol.width {
+        if symbol.is_essential(screen.format, x, y) {
+          screen.format.encode(a.at(x, y)) == screen.format.encode(b.at(x, y))
+        }
+      }
+    }
   }
 }
