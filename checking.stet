@@ -89,6 +89,8 @@ fn unknown_strip(screen: Screen) -> List<u8> {
 // each of them, in the layout's order. Call it after all other drawing, just before the frame is
 // shown.
 pub fn Checker.check(self, edit frame: [u8], states: [State]) -> List<Alarm> fails FrameError {
+  claim never panics
+  claim terminates
   claim succeeds
     == (frame.size == @diagram.screen.frame_size() and states.size == @diagram.placements.size)
   claim if succeeds {
@@ -145,6 +147,8 @@ pub fn Checker.check(self, edit frame: [u8], states: [State]) -> List<Alarm> fai
 // Returns the alarms that `check` would, but covers nothing. It's for a frame that can only be
 // read.
 pub fn Checker.inspect(self, frame: [u8], states: [State]) -> List<Alarm> fails FrameError {
+  claim never panics
+  claim terminates
   claim succeeds
     == (frame.size == @diagram.screen.frame_size() and states.size == @diagram.placements.size)
   claim if succeeds { lists_failures(@diagram, result, states.size, frame, states) }

@@ -18,6 +18,7 @@ type Block { offset: Size, essential: [u64; block_words], expected: [u64; block_
 // What one state of one symbol has to look like, wherever it is on a screen. There are blocks only
 // where there are essential pixels, and `reach` is where the furthest block ends.
 pub type Mask { blocks: List<Block>, reach: Size }
+  claim every block in @blocks { block.offset + block_bytes <= @reach }
 
 // The bytes, from the symbol's corner on, have the bits that the mask expects.
 pub spec fn Mask.accepts(self, bytes: [u8]) -> Bool {
