@@ -42,6 +42,7 @@ pub type Checker {
     and every index, symbol in @diagram.symbols { are_masks_of(@masks[index], @screen, symbol) }
 
 pub fn Checker.new(diagram: Diagram) -> Checker {
+  claim never panics
   claim result.diagram == diagram
 
   screen = diagram.screen

@@ -19,6 +19,12 @@ pub fn Rect.bottom(self) -> Int { @y + @height }
 pub fn Rect.has(self, x: Int, y: Int) -> Bool { @x <= x < @right() and @y <= y < @bottom() }
 
 pub fn Rect.contains(self, other: Rect) -> Bool {
+  claim result
+    == (@x <= other.x
+      and other.x + other.width <= @x + @width
+      and @y <= other.y
+      and other.y + other.height <= @y + @height)
+
   @has(other.x, other.y) and @has(other.right() - 1, other.bottom() - 1)
 }
 

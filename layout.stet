@@ -47,6 +47,7 @@ pub fn Diagram.new(
   elements: [Element],
   distinctness: Distinctness = Distinctness {},
 ) -> Diagram fails LayoutError | TooAlike {
+  claim never panics
   claim succeeds
     == (have_unique_names(old symbols)
       and distinctness.is_met_by(screen.format, old symbols)

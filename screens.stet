@@ -6,12 +6,20 @@ import ./geometry { Extent, Rect }
 // Rows go from the top down. `padding` is the number of unused bytes after each one.
 pub data Screen { width: Extent, height: Extent, format: Format = :xrgb8888, padding: u16 = 0 }
 
-pub fn Screen.area(self) -> Rect { Rect(0, 0, @width, @height) }
+pub fn Screen.area(self) -> Rect {
+  claim every x: Int, y: Int { result.has(x, y) == (0 <= x < @width and 0 <= y < @height) }
+
+  Rect(0, 0, @width, @height)
+}
 
 // The number of bytes from the start of one row to the start of the next.
 pub fn Screen.stride(self) -> Size { @width * @format.pixel_bytes + @padding }
 
-pub fn Screen.frame_size(self) -> Size { @stride() * @height }
+pub fn Screen.frame_size(self) -> Size {
+  claim result == @address(0, @height)
+
+  @stride() * @height
+}
 
 // Returns a black frame.
 pub fn Screen.new_frame(self) -> List<u8> { List.filled(@frame_size(), u8(0)) }

@@ -33,6 +33,8 @@ SymbolError is Shown {
 }
 
 pub fn Symbol.new(name: Str, take faces: List<Face>) -> Symbol fails SymbolError {
+  claim succeeds
+    == (old faces.size >= 2 and have_one_size(old faces) and has_one_face_per_state(old faces))
   claim if succeeds { result.name == name and result.faces == old faces }
 
   // With only one state, no pixel would be essential, and the symbol could never fail.
@@ -86,5 +88,11 @@ pub fn Symbol.is_essential(self, format: Format, x: Int, y: Int) -> Bool {
 spec fn has_one_face_per_state(faces: [Face]) -> Bool {
   every index, face in faces {
     every earlier in 0..index { faces[earlier].state != face.state }
+  }
+}
+
+spec fn have_one_size(faces: [Face]) -> Bool {
+  every face in faces {
+    face.picture.width == faces[0].picture.width and face.picture.height == faces[0].picture.height
   }
 }
