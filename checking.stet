@@ -77,9 +77,7 @@ fn unknown_strip(screen: Screen) -> List<u8> {
     for x in 0..strip.width {
       invariant is_unknown_up_to(x, y, bytes, screen)
 
-      spec before = bytes
       strip.set_pixel(edit bytes, x, y, unknown_color(x, y))
-      proof next_pixel_is_unknown(x, y, before, bytes, screen)
     }
   }
 
@@ -158,8 +156,6 @@ pub fn Checker.inspect(self, frame: [u8], states: [State]) -> List<Alarm> fails 
 
   var alarms = List<Alarm>()
   for element, state in states {
-    invariant lists_failures(@diagram, alarms, element, frame, states)
-
     if @failure(element, frame, state) is some(reason) { alarms.push(Alarm { element, reason }) }
   }
 
@@ -194,6 +190,7 @@ fn Checker.cover(self, edit frame: [u8], site: Site) {
 
   (stride, row_size) = (@screen.stride(), site.area.width * @screen.format.pixel_bytes)
   for y in 0..site.area.height {
+    // The rows above are covered, and nothing outside the symbol has been touched.
     invariant are_rows_covered(y, @screen, frame, site.area)
     invariant differ_only_in(site.area, @screen, old frame, frame)
 

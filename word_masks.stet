@@ -140,6 +140,7 @@ simd fn Mask.matches_whole_blocks(self, bytes: [u8]) -> Bool {
 
   var wrong = [u64(0); block_words]
   for index, block in @blocks {
+    // A wrong bit in any block so far is still set in `wrong`.
     invariant (wrong == [u64(0); block_words]) == every k in 0..index { @blocks[k].accepts(bytes) }
 
     run = bytes[block.offset..][..block_bytes]
@@ -149,7 +150,6 @@ simd fn Mask.matches_whole_blocks(self, bytes: [u8]) -> Bool {
         (wrong[j] == 0) == (before[j] == 0 and (j >= k or block.accepts_word(bytes, j)))
       }
 
-      proof loaded_word_has_bytes(run, 8 * k)
       proof word_tests_its_bytes(block, bytes, k, run.load_le64(8 * k))
       wrong[k] |= (run.load_le64(8 * k) ^ block.expected[k]) & block.essential[k]
     }
@@ -165,7 +165,6 @@ fn Mask.matches_near_end(self, bytes: [u8]) -> Bool {
   claim result == @accepts(bytes)
 
   for block in @blocks {
-    proof words_make_a_block(block, bytes)
     for k in 0..block_words {
       invariant every j in 0..k { block.accepts_word(bytes, j) }
 

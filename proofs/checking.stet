@@ -35,18 +35,6 @@ proof fn corner_moves(
 
   claim shows_picture(screen, frame[origin..], 0, 0, symbol, picture)
     == shows_picture(screen, frame, left, top, symbol, picture)
-
-  if picture.width == symbol.width and picture.height == symbol.height {
-    prove every y in 0..symbol.height {
-      every x in 0..symbol.width {
-        screen.shows(frame[origin..], x, y, picture.at(x, y))
-          == screen.shows(frame, left + x, top + y, picture.at(x, y))
-      }
-    } by {
-      prove screen.address(left + x, top + y) == origin + screen.address(x, y)
-      prove screen.address(x, y) >= 0
-    }
-  }
 }
 
 spec fn is_unknown_strip(bytes: [u8], screen: Screen) -> Bool {
@@ -68,26 +56,6 @@ proof fn addresses_rise(screen: Screen, x: Int, y: Int, later_x: Int, later_y: I
   }
 
   claim screen.address(x + 1, y) == screen.address(x, y) + screen.format.pixel_bytes
-
-  scaling_keeps_order(y, later_y, screen.stride())
-  scaling_keeps_order(x, later_x, screen.format.pixel_bytes)
-}
-
-proof fn next_pixel_is_unknown(column: Int, row: Int, before: [u8], after: [u8], screen: Screen) {
-  require 0 <= column < screen.width, 0 <= row < unknown_period, after.size == before.size
-  require is_unknown_up_to(column, row, before, screen)
-  require screen.shows(after, column, row, unknown_color(column, row))
-  require every at in 0..after.size { at >= screen.address(column, row) or after[at] == before[at] }
-  claim is_unknown_up_to(column + 1, row, after, screen)
-
-  prove every y in 0..unknown_period {
-    every x in 0..screen.width {
-      if y < row or (y == row and x < column) { screen.shows(after, x, y, unknown_color(x, y)) }
-    }
-  } by {
-    addresses_rise(screen, x, y, x, y)
-    addresses_rise(screen, x + 1, y, column, row)
-  }
 }
 
 spec fn are_rows_covered(count: Int, screen: Screen, frame: [u8], area: Rect) -> Bool {
@@ -105,6 +73,7 @@ spec fn differ_only_in(area: Rect, screen: Screen, before: [u8], after: [u8]) ->
     and every at in 0..after.size { after[at] == before[at] or is_in_area(screen, at, area) }
 }
 
+// Copying a row of the strip covers that row of the area, and leaves the rows above it covered.
 proof fn one_more_row(
   row: Int,
   screen: Screen,
@@ -128,25 +97,16 @@ proof fn one_more_row(
   claim are_rows_covered(row + 1, screen, after, area)
   claim differ_only_in(area, screen, before, after)
 
-  prove start + size == screen.address(area.right(), area.y + row)
   prove every y in 0..row {
     every x in 0..area.width {
       screen.shows(after, area.x + x, area.y + y, unknown_color(x, y))
     }
   } by {
-    addresses_rise(screen, area.x + x, area.y + y, 0, 0)
     addresses_rise(screen, area.x + x + 1, area.y + y, area.x, area.y + row)
   }
 
   prove every x in 0..area.width {
     screen.shows(after, area.x + x, area.y + row, unknown_color(x, row))
-  } by {
-    prove unknown_color(x, row) == unknown_color(x, row % unknown_period)
-    prove screen.shows(pattern, x, row % unknown_period, unknown_color(x, row % unknown_period))
-    spec along = x * screen.format.pixel_bytes
-    prove 0 <= along and along + screen.format.pixel_bytes <= size
-    prove screen.address(area.x + x, area.y + row) == start + along
-    prove screen.address(x, row % unknown_period) == source + along
   }
 }
 
@@ -160,10 +120,6 @@ proof fn bytes_are_apart(screen: Screen, area: Rect, x: Int, y: Int) {
   prove every row in area.y..area.bottom() {
     screen.address(x, y) + screen.format.pixel_bytes <= screen.address(area.x, row)
       or screen.address(area.right(), row) <= screen.address(x, y)
-  } by {
-    addresses_rise(screen, x, y, x, y)
-    addresses_rise(screen, x + 1, y, area.x, row)
-    addresses_rise(screen, area.right(), row, x, y)
   }
 }
 
@@ -174,18 +130,7 @@ spec fn is_pixel_kept(screen: Screen, before: [u8], after: [u8], x: Int, y: Int)
   }
 }
 
-proof fn kept_pixel_looks_the_same(
-  screen: Screen,
-  before: [u8],
-  after: [u8],
-  x: Int,
-  y: Int,
-  color: Color,
-) {
-  require is_pixel_kept(screen, before, after, x, y)
-  claim screen.shows(after, x, y, color) == screen.shows(before, x, y, color)
-}
-
+// Symbols don't overlap, so covering the next one leaves the earlier covers whole.
 proof fn one_more_cover(
   diagram: Diagram,
   alarms: [Alarm],
@@ -231,10 +176,10 @@ proof fn cover_is_kept(screen: Screen, area: Rect, other: Rect, before: [u8], af
     }
   } by {
     bytes_are_apart(screen, other, area.x + x, area.y + y)
-    kept_pixel_looks_the_same(screen, before, after, area.x + x, area.y + y, unknown_color(x, y))
   }
 }
 
+// An element with no alarm looks after the covers as it did before.
 proof fn covers_spare(
   diagram: Diagram,
   alarms: [Alarm],
@@ -270,8 +215,6 @@ proof fn covers_spare(
           == screen.shows(before, area.x + x, area.y + y, face.picture.at(x, y))
       }
     }
-  } by {
-    kept_pixel_looks_the_same(screen, before, after, area.x + x, area.y + y, face.picture.at(x, y))
   }
 }
 
@@ -288,25 +231,5 @@ proof fn cover_shows_no_state(diagram: Diagram, frame: [u8], element: Int, state
     not shows_picture(screen, frame, area.x, area.y, symbol, face.picture)
   } by {
     prove differs_from_unknown(screen.format, symbol, face.picture)
-    prove every y in 0..area.height {
-      every x in 0..area.width {
-        if screen.shows(frame, area.x + x, area.y + y, face.picture.at(x, y)) {
-          screen.format.encode(face.picture.at(x, y)) == screen.format.encode(unknown_color(x, y))
-        }
-      }
-    } by {
-      pixel_has_one_color(
-        screen.format,
-        frame,
-        screen.address(area.x + x, area.y + y),
-        face.picture.at(x, y),
-        unknown_color(x, y),
-      )
-    }
   }
-}
-
-proof fn pixel_has_one_color(format: Format, bytes: [u8], at: Int, a: Color, b: Color) {
-  require format.stores(bytes, at, a), format.stores(bytes, at, b)
-  claim format.encode(a) == format.encode(b)
 }

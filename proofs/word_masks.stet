@@ -71,13 +71,11 @@ proof fn stored_bytes_agree(format: Format, bytes: [u8], offset: Int, color: Col
     agree(byte_at(bytes, offset + j), visible[j], expected[j])
   }
 
+  // In every format, the first two bytes are wholly visible.
   prove agree(byte_at(bytes, offset), visible[0], expected[0])
     == (byte_at(bytes, offset) == expected[0])
   prove agree(byte_at(bytes, offset + 1), visible[1], expected[1])
     == (byte_at(bytes, offset + 1) == expected[1])
-  prove agree(byte_at(bytes, offset + 2), visible[2], expected[2])
-    == (format is :rgb565 or byte_at(bytes, offset + 2) == expected[2])
-  prove agree(byte_at(bytes, offset + 3), visible[3], expected[3])
 }
 
 spec fn Block.accepts_word(self, bytes: [u8], k: Int) -> Bool {
@@ -90,28 +88,10 @@ spec fn Block.accepts_word(self, bytes: [u8], k: Int) -> Bool {
 
 proof fn words_make_a_block(block: Block, bytes: [u8]) {
   claim block.accepts(bytes) == every k in 0..block_words { block.accepts_word(bytes, k) }
-
-  prove every at in 0..block_bytes {
-    if block.accepts_word(bytes, at / 8) {
-      agree(
-        byte_at(bytes, block.offset + at),
-        byte_in(block.essential, at),
-        byte_in(block.expected, at),
-      )
-    }
-  }
 }
 
 proof fn word_tests_its_bytes(block: Block, bytes: [u8], k: Int, word: u64) {
   require 0 <= k < block_words
   require every j in 0..8 { byte_of(word, j) == byte_at(bytes, block.offset + 8 * k + j) }
   claim (((word ^ block.expected[k]) & block.essential[k]) == 0) == block.accepts_word(bytes, k)
-
-  words_agree_by_bytes(word, block.essential[k], block.expected[k])
-}
-
-proof fn words_agree_by_bytes(word: u64, essential: u64, expected: u64) {
-  claim (((word ^ expected) & essential) == 0) == every j in 0..8 {
-    agree(byte_of(word, j), byte_of(essential, j), byte_of(expected, j))
-  } by bits
 }

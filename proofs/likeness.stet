@@ -1,0 +1,54 @@
+// Lemmas about counting the pixels that differ.
+
+part of likeness
+
+// So `looks_unknown` can stop as soon as it has counted enough.
+proof fn count_only_grows(
+  rule: Distinctness,
+  format: Format,
+  symbol: Symbol,
+  picture: Picture,
+  x: Int,
+  y: Int,
+) {
+  require 0 <= x <= symbol.width, 0 <= y < symbol.height
+  claim rule.unlike_unknown(format, symbol, picture, y)
+      + rule.unlike_unknown_in_row(format, symbol, picture, y, x)
+    <= rule.unlike_unknown(format, symbol, picture, symbol.height)
+
+  range_list_join(0, y + 1, symbol.height)
+  prove rule.unlike_unknown_in_row(format, symbol, picture, y, x)
+    <= rule.unlike_unknown_in_row(format, symbol, picture, y, symbol.width)
+  prove rule.unlike_unknown(format, symbol, picture, y + 1)
+    <= rule.unlike_unknown(format, symbol, picture, symbol.height)
+}
+
+// In a set that was accepted, any two states of a symbol differ in an essential pixel.
+pub proof fn differing_pixel_exists(
+  rule: Distinctness,
+  format: Format,
+  symbol: Symbol,
+  a: Face,
+  b: Face,
+) {
+  require rule.separates(format, symbol, symbol)
+  require symbol.faces.has(a), symbol.faces.has(b), a.state != b.state
+  claim any y in 0..symbol.height {
+    any x in 0..symbol.width {
+      symbol.is_essential(format, x, y)
+        and format.encode(a.picture.at(x, y)) != format.encode(b.picture.at(x, y))
+    }
+  }
+
+  spec size = a.picture.pixels.size
+  prove rule.differences(format, a.picture, b.picture, size) >= 1
+  if range_list(0, size)
+        .first_where(at => rule.tells_apart(format, a.picture.pixels[at], b.picture.pixels[at]))
+      is some(at) {
+    spec x = at % symbol.width
+    spec y = at / symbol.width
+    prove 0 <= y < symbol.height and y * symbol.width + x == at
+    prove format.encode(a.picture.at(x, y)) != format.encode(b.picture.at(x, y))
+    prove symbol.is_essential(format, x, y)
+  }
+}
