@@ -61,6 +61,12 @@ pub fn Format.decode(self, pixel: u32) -> Color {
 // The color that appears when this one is drawn, which differs if the format has too few bits.
 pub fn Format.shown(self, color: Color) -> Color {
   claim if self is not :rgb565 { result == color }
+  claim if self is :rgb565 {
+    result.red == Int(color.red) / 8 * 33 / 4
+      and result.green == Int(color.green) / 4 * 65 / 16
+      and result.blue == Int(color.blue) / 8 * 33 / 4
+  }
+
   claim result.contrast(color) <= 7
 
   @decode(@encode(color))

@@ -16,7 +16,11 @@ pub fn Rect.right(self) -> Int { @x + @width }
 // The first row that's below the rectangle.
 pub fn Rect.bottom(self) -> Int { @y + @height }
 
-pub fn Rect.has(self, x: Int, y: Int) -> Bool { @x <= x < @right() and @y <= y < @bottom() }
+pub fn Rect.has(self, x: Int, y: Int) -> Bool {
+  claim result == (0 <= x - @x < @width and 0 <= y - @y < @height)
+
+  @x <= x < @right() and @y <= y < @bottom()
+}
 
 pub fn Rect.contains(self, other: Rect) -> Bool {
   claim result

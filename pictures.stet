@@ -18,6 +18,7 @@ pub fn Picture.new(width: Extent, height: Extent, color_at: fn(Int, Int) -> Colo
 
 pub fn Picture.at(self, x: Int, y: Int) -> Color {
   require 0 <= x < @width, 0 <= y < @height
+  claim result == @pixels[y * @width..][x]
 
   @pixels[y * @width + x]
 }
