@@ -29,3 +29,19 @@ test "a set with lookalike states is refused, even if the layout doesn't use the
   expect Diagram(screen, symbols, [lamp_at(0, 0)]) fails TooAlike.states(_, _)
   expect Diagram(screen, symbols, [lamp_at(0, 0)], Distinctness { min_pixels: 2 }) succeeds
 }
+
+fn layout_message(error: LayoutError) -> Text { "{error}" }
+
+test layout_message {
+  :repeated_symbol("lamp")       => "two symbols are named lamp"
+  :missing_symbol(lamp_at(1, 2)) => "1,2 needs symbol lamp, which is missing"
+  :off_screen("S1")              => "S1 isn't wholly on the screen"
+  :overlap("S1", "T2")           => "S1 and T2 overlap"
+}
+
+fn frame_message(error: FrameError) -> Text { "{error}" }
+
+test frame_message {
+  :wrong_frame_size(800, 799) => "the frame needs 800 bytes, and has 799"
+  :wrong_state_count(2, 1)    => "the diagram needs 2 states, and got 1"
+}

@@ -54,3 +54,9 @@ test "a state has to differ from the unknown pattern in 16 essential pixels" {
   expect check_faces([lit(:stop, 0), half_unknown(16)]) succeeds
   expect check_faces([lit(:stop, 0), half_unknown(15)]) fails TooAlike.unknown_pattern(_)
 }
+
+test "the refusal names the state that looks like the unknown pattern" {
+  var message = ""
+  check_faces([lit(:stop, 0), half_unknown(15)]) catch e { message = "{e}" }
+  expect message == "signal(proceed) of symbol a looks too like the unknown pattern"
+}

@@ -23,3 +23,11 @@ test "a difference that the screen can't show isn't essential" {
   expect symbol.is_essential(:xrgb8888, 0, 0)
   expect not symbol.is_essential(:rgb565, 0, 0)
 }
+
+fn message(error: SymbolError) -> Text { "{error}" }
+
+test message {
+  :too_few_states("a")                 => "symbol a needs at least two states"
+  :repeated_state("a", :signal(:stop)) => "symbol a has two pictures for signal(stop)"
+  :mixed_sizes("a")                    => "the pictures of symbol a aren't all the same size"
+}
