@@ -66,18 +66,42 @@ The demo runs a junction through each kind of fault, prints the alarms, and save
 Setup compares every pair of elements, so its time grows with the square of their number.
 
 ## What's proved
-- Setup never accepts two pictures of one size that stand for different states and differ in too few pixels. The measure of contrast between two colors is only tested.
-- In a diagram, every symbol is wholly on the screen, and no two overlap.
-- A check skips no element. It raises an alarm for exactly those whose mask doesn't match the frame, or that have no mask for their state.
-- A check that raises no alarm leaves the frame as it was, and a check is refused only if the frame or the list of states is the wrong size.
-- Drawing a frame allocates no memory.
+These hold for every screen, symbol set, layout and frame. rules.stet says what they mean in pixels, and `stet prove --list-claims` lists the claims.
 
-These cover calls that return. Indexes and arithmetic that the compiler couldn't prove safe are checked at run time.
+**Checking a frame**
+- A symbol passes exactly when all of its essential pixels, at its element's place, show its picture for the current state. So no other pixel can raise an alarm.
+- No element is skipped. Each one that fails gets one alarm, in the layout's order, with the right reason.
+- No frame passes for two states of one element, so a symbol that still shows an earlier state always fails.
+- `check` covers every pixel of each failed symbol with the checkerboard, and changes no other byte of the frame.
+- After that, a symbol that passed still passes, and a covered one passes for no state.
+- A check always finishes, and never panics. It's refused only if the frame or the list of states is the wrong size, and the frame is then left as it was.
+
+**Setup**
+- A diagram has the screen and the symbols that you gave, and each element has its own position and the symbol that it names. A checker judges by the diagram that it was made from.
+- `Diagram` refuses a set or a layout exactly when one of these is true:
+  - Two pictures of one size stand for different states, and differ clearly in too few pixels.
+  - A picture differs clearly from the unknown pattern in too few essential pixels.
+  - Two symbols share a name, or an element names one that's missing.
+  - An element isn't wholly on the screen, or overlaps another.
+- `Symbol` accepts just those lists that have two or more pictures, of one size, for different states.
+- Making a `Diagram` or a `Checker` never panics.
+
+**Drawing** a frame allocates no memory. Nothing else is proved about it, since the checker doesn't trust it.
+
+### Where the proofs stop
+- They take the pictures as given. Nothing proves that a picture looks like its state, or that the measure of likeness matches an operator's eyes.
+- They take each format's bytes and a pixel's address from `Format.stores`, the table `Format` and `Screen.address`. Those have to match your display.
+- They don't cover running out of memory. A check allocates its list of alarms.
+- They end at the frame's bytes, and assume that nothing else writes those during the call.
 
 ## What's only tested
-- That each element gets the right masks and place, and that a mask matches exactly when its essential pixels are right. One test flips every bit of a frame in turn, in each format.
-- That a failed symbol is wholly covered, that this harms no other, and that a covered symbol passes for no state.
-- That a state which looks like the unknown pattern is refused, and that a sound set and layout are accepted.
-- Drawing, the standard symbols and the simulated faults.
+- That the standard symbols look right. Tests follow each line from edge to edge, and read each signal's lamps, in every state and direction.
+- That the painter draws each symbol in its place and state, so that a frame with no fault passes.
+- That `Picture` keeps the colors that it's given, and that `mirrored` and `flipped` turn them the right way.
+- The default of 16 pixels and 64 of 255, and which error a refusal gives.
+- `Screen.fill`, the simulated faults and screenshots.
 
-Refusals, alarms and covers are compared with a plain model (model.tests), on random symbols, layouts, states and faults.
+Refusals, alarms and covers are also compared with a plain model (model.tests), which shares no code with the package. It runs on random symbols of up to 80 × 46 pixels and 17 states, on an HD screen that's packed with standard symbols, and on symbols 65,535 pixels wide or high. Another test spoils each pixel of each standard picture in turn.
+
+## What's checked at run time
+`Screen.pixel`, `set_pixel`, `Picture.at` and the like panic if they're given a position that's out of range, or a frame of the wrong size. In the code that's only tested, so does an index or a sum that the compiler couldn't prove safe.
