@@ -60,3 +60,11 @@ test "the refusal names the state that looks like the unknown pattern" {
   check_faces([lit(:stop, 0), half_unknown(15)]) catch e { message = "{e}" }
   expect message == "signal(proceed) of symbol a looks too like the unknown pattern"
 }
+
+test "a state that's the unknown pattern is refused, even if it starts with white" {
+  picture = Picture(8, 8, unknown_color).mirrored()
+  expect check_faces([
+    lit(:stop, 32),
+    Face { state: :signal(:proceed), picture },
+  ]) fails TooAlike.unknown_pattern(_)
+}
