@@ -3,7 +3,7 @@
 part proofs/likeness
 
 import ./colors { Color, Format }
-import ./pictures { Picture, unknown_color }
+import ./pictures { Picture, unknown_color, unknown_period }
 import ./signaling { State }
 import ./symbol_set { Face, Symbol }
 
@@ -118,8 +118,39 @@ fn Distinctness.tells_apart(self, format: Format, a: Color, b: Color) -> Bool {
 pub spec fn Distinctness.is_met_by(self, format: Format, symbols: [Symbol]) -> Bool {
   every symbol in symbols {
     (every face in symbol.faces { not @looks_unknown(format, symbol, face.picture) })
+      and (every face in symbol.faces { @is_unlike_pattern(format, face.picture) })
       and every other in symbols { @separates(format, symbol, other) }
   }
+}
+
+// Enough pixels clearly differ from the unknown pattern, wherever its squares start.
+spec fn Distinctness.is_unlike_pattern(self, format: Format, picture: Picture) -> Bool {
+  every down in 0..unknown_period {
+    every right in 0..unknown_period {
+      @unlike_pattern(format, picture, right, down, picture.pixels.size) >= @min_pixels
+    }
+  }
+}
+
+// How many of the first `count` pixels clearly differ from the pattern, if it's shifted this far.
+spec fn Distinctness.unlike_pattern(
+  self,
+  format: Format,
+  picture: Picture,
+  right: Int,
+  down: Int,
+  count: Int,
+) -> Int {
+  require 0 <= right < unknown_period, 0 <= down < unknown_period
+
+  range_list(0, count).count(at => {
+    at < picture.pixels.size
+      and @tells_apart(
+        format,
+        picture.pixels[at],
+        unknown_color(at % picture.width + right, at / picture.width + down),
+      )
+  })
 }
 
 spec fn Distinctness.separates(self, format: Format, first: Symbol, second: Symbol) -> Bool {

@@ -35,8 +35,10 @@ fn essential_pixels(format: Format, symbol: Symbol) -> List<Int> {
     .filter(at => is_essential(format, symbol, at))
 }
 
-fn pattern(symbol: Symbol, at: Int) -> Color {
-  is_magenta = (at % symbol.width % 8 < 4) == (at / symbol.width % 8 < 4)
+// The pattern can be shifted in 64 ways, and a cover isn't shifted.
+fn pattern(symbol: Symbol, at: Int, shift: Int = 0) -> Color {
+  (x, y) = (at % symbol.width + shift % 8, at / symbol.width + shift / 8)
+  is_magenta = (x % 8 < 4) == (y % 8 < 4)
   Color { red: 255, green: if is_magenta { 0 } else { 255 }, blue: 255 }
 }
 
@@ -83,6 +85,12 @@ pub fn accepts(format: Format, rule: Distinctness, symbols: [Symbol]) -> Bool {
     for face in symbol.faces {
       beside_pattern = essential.map(at => (face.picture.pixels[at], pattern(symbol, at)))
       if not differ_enough(format, rule, beside_pattern) { return false }
+      for shift in 0..64 {
+        pixels = face.picture.pixels
+        pairs = List.filled_by(pixels.size, at => (pixels[at], pattern(symbol, at, shift)))
+        if not differ_enough(format, rule, pairs) { return false }
+      }
+
       for other in all_faces {
         if other.state == face.state { continue }
         if not are_distinct(format, rule, face.picture, other.picture) { return false }

@@ -2,6 +2,7 @@
 
 import random { Rng }
 import ./model
+import ./pictures { unknown_color }
 
 // These include the unknown pattern's colors, and some that only just differ.
 const palette = [
@@ -91,16 +92,52 @@ fn random_fault(edit rng: Rng, screen: Screen) -> Fault {
   }
 }
 
-test "setup refuses just the symbol sets that the model does" (seed: u64, format: Format) {
-  var rng = random.new(seed)
-  rule = Distinctness { min_pixels: 1 + rng.below(8), min_contrast: [1, 64, 200][rng.below(3)] }
-  symbols = ["a", "b"].map(name => random_symbol(edit rng, name, 5 + rng.below(2), 5))
+fn random_rule(edit rng: Rng) -> Distinctness {
+  Distinctness { min_pixels: 1 + rng.below(8), min_contrast: [1, 64, 200][rng.below(3)] }
+}
+
+fn set_up_beside_model(format: Format, rule: Distinctness, symbols: [Symbol]) {
   screen = Screen { width: 9, height: 9, format }
   if model.accepts(format, rule, symbols) {
     expect Diagram(screen, symbols, [], rule) succeeds
   } else {
     expect Diagram(screen, symbols, [], rule) fails TooAlike(_)
   }
+}
+
+test "setup refuses just the symbol sets that the model does" (seed: u64, format: Format) {
+  var rng = random.new(seed)
+  rule = random_rule(edit rng)
+  symbols = ["a", "b"].map(name => random_symbol(edit rng, name, 5 + rng.below(2), 5))
+  set_up_beside_model(format, rule, symbols)
+}
+
+// Changes about as many pixels as the rule asks for, so that either verdict is likely.
+fn near_copy(edit rng: Rng, rule: Distinctness, picture: Picture) -> Picture {
+  var pixels = copy picture.pixels
+  for _ in 0..rng.below(3 * rule.min_pixels) {
+    pixels[rng.below(pixels.size)] = random_color(edit rng)
+  }
+
+  Picture { ..picture, pixels }
+}
+
+// A symbol with this picture for one state, and noise for `no_data`.
+fn symbol_with(edit rng: Rng, state: State, picture: Picture) -> Symbol {
+  noise = Picture(picture.width, picture.height, (_, _) => random_color(edit rng))
+  Symbol("{state}", [Face { state: :no_data, picture: noise }, Face { state, picture }])
+}
+
+test "setup judges near copies of the unknown pattern as the model does" (
+  seed: u64,
+  format: Format,
+) {
+  var rng = random.new(seed)
+  rule = random_rule(edit rng)
+  (right, down) = (rng.below(99), rng.below(99))
+  piece = Picture(3 + rng.below(9), 3 + rng.below(9), (x, y) => unknown_color(x + right, y + down))
+  picture = near_copy(edit rng, rule, piece)
+  set_up_beside_model(format, rule, [symbol_with(edit rng, :signal(:proceed), picture)])
 }
 
 const lenient = Distinctness { min_pixels: 1, min_contrast: 1 }
