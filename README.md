@@ -80,7 +80,8 @@ These hold for every screen, symbol set, layout and frame. rules.stet says what 
 - A diagram has the screen and the symbols that you gave, and each element has its own position and the symbol that it names. A checker judges by the diagram that it was made from.
 - `Diagram` refuses a set or a layout exactly when one of these is true:
   - Two pictures of one size stand for different states, and differ clearly in too few pixels.
-  - A picture differs clearly from the unknown pattern in too few essential pixels.
+  - A picture differs clearly from its cover in too few essential pixels.
+  - A whole picture differs clearly in too few pixels from the checkerboard, shifted by any amount.
   - Two symbols share a name, or an element names one that's missing.
   - An element isn't wholly on the screen, or overlaps another.
 - `Symbol` accepts just those lists that have two or more pictures, of one size, for different states.

@@ -35,8 +35,15 @@ pub fn Distinctness.check(self, format: Format, symbols: [Symbol]) fails TooAlik
     // One symbol's stop mustn't look like another symbol's proceed, any more than like its own.
     for other in symbols { @check_pair(format, symbol, other) }
 
-    if symbol.faces.first_where(face => @looks_unknown(format, symbol, face.picture))
-        is some(face) {
+    @check_against_pattern(format, symbol)
+  }
+}
+
+fn Distinctness.check_against_pattern(self, format: Format, symbol: Symbol) fails TooAlike {
+  claim succeeds == @separates_from_pattern(format, symbol)
+
+  for face in symbol.faces {
+    if @looks_unknown(format, symbol, face.picture) or @looks_checkered(format, face.picture) {
       fail :unknown_pattern(SymbolState { symbol: symbol.name, state: face.state })
     }
   }
@@ -106,6 +113,42 @@ fn Distinctness.looks_unknown(self, format: Format, symbol: Symbol, picture: Pic
   true
 }
 
+// An operator sees the whole picture, and knows the unknown pattern wherever its squares start.
+fn Distinctness.looks_checkered(self, format: Format, picture: Picture) -> Bool {
+  claim result == not @is_unlike_pattern(format, picture)
+
+  for down in 0..unknown_period {
+    for right in 0..unknown_period {
+      if @looks_like_pattern(format, picture, right, down) { return true }
+    }
+  }
+
+  false
+}
+
+fn Distinctness.looks_like_pattern(
+  self,
+  format: Format,
+  picture: Picture,
+  right: Int,
+  down: Int,
+) -> Bool {
+  require 0 <= right < unknown_period, 0 <= down < unknown_period
+  claim result == (@unlike_pattern(format, picture, right, down, picture.pixels.size) < @min_pixels)
+
+  var differing = 0
+  for at, color in picture.pixels {
+    invariant differing == @unlike_pattern(format, picture, right, down, at)
+    invariant differing < @min_pixels
+
+    (x, y) = (at % picture.width, at / picture.width)
+    differing += Int(@tells_apart(format, color, unknown_color(x + right, y + down)))
+    if differing >= @min_pixels { return false }
+  }
+
+  true
+}
+
 fn Distinctness.tells_apart(self, format: Format, a: Color, b: Color) -> Bool {
   claim result == (format.shown(a).contrast(format.shown(b)) >= @min_contrast)
 
@@ -117,9 +160,14 @@ fn Distinctness.tells_apart(self, format: Format, a: Color, b: Color) -> Bool {
 
 pub spec fn Distinctness.is_met_by(self, format: Format, symbols: [Symbol]) -> Bool {
   every symbol in symbols {
-    (every face in symbol.faces { not @looks_unknown(format, symbol, face.picture) })
-      and (every face in symbol.faces { @is_unlike_pattern(format, face.picture) })
+    @separates_from_pattern(format, symbol)
       and every other in symbols { @separates(format, symbol, other) }
+  }
+}
+
+spec fn Distinctness.separates_from_pattern(self, format: Format, symbol: Symbol) -> Bool {
+  every face in symbol.faces {
+    not @looks_unknown(format, symbol, face.picture) and @is_unlike_pattern(format, face.picture)
   }
 }
 
