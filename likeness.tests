@@ -68,3 +68,19 @@ test "a state that's the unknown pattern is refused, even if it starts with whit
     Face { state: :signal(:proceed), picture },
   ]) fails TooAlike.unknown_pattern(_)
 }
+
+// A face with one more row of black at the bottom.
+fn taller(face: Face) -> Face {
+  Face {
+    ..face,
+    picture: Picture(8, 9, (x, y) => if y < 8 { face.picture.at(x, y) } else { black }),
+  }
+}
+
+test "one symbol's stop can't be another's proceed with a blank row added" {
+  usual = Symbol("usual", [lit(:stop, 30, red), lit(:proceed, 30, green)])
+  same = Symbol("same", usual.faces.map(taller))
+  swapped = Symbol("swapped", [lit(:stop, 30, green), lit(:proceed, 30, red)].map(taller))
+  expect Distinctness {}.check(:rgb888, [usual, same]) succeeds
+  expect Distinctness {}.check(:rgb888, [usual, swapped]) fails :states(_, _)
+}
