@@ -12,7 +12,12 @@ pub type Contrast = Int where 1 <= it <= 255
 
 // Two pictures are distinct if at least `min_pixels` of their pixels differ by at least
 // `min_contrast` in red, green or blue. Neither can be 0, so equal pictures are always refused.
-pub data Distinctness { min_pixels: PixelCount = 16, min_contrast: Contrast = 64 }
+// `background` is the color that's drawn around the symbols, against which a margin can't be seen.
+pub data Distinctness {
+  min_pixels: PixelCount = 16,
+  min_contrast: Contrast = 64,
+  background: Color = Color { red: 0, green: 0, blue: 0 },
+}
 
 pub data SymbolState { symbol: Text, state: State }
 

@@ -69,13 +69,30 @@ fn differ_enough(format: Format, rule: Distinctness, pairs: [(Color, Color)]) ->
   clear >= rule.min_pixels
 }
 
+// The pixels of a screen of this size, for each place where the picture fits on it.
+fn screens_with(picture: Picture, width: Int, height: Int, background: Color) -> List<List<Color>> {
+  var screens = List<List<Color>>()
+  for top in 0..=height - picture.height {
+    for left in 0..=width - picture.width {
+      var pixels = List.filled(width * height, background)
+      for at, color in picture.pixels {
+        pixels[(top + at / picture.width) * width + left + at % picture.width] = color
+      }
+
+      screens.push(pixels)
+    }
+  }
+
+  screens
+}
+
 fn are_distinct(format: Format, rule: Distinctness, a: Picture, b: Picture) -> Bool {
-  (a.width, a.height) != (b.width, b.height)
-    or differ_enough(
-      format,
-      rule,
-      List.filled_by(a.pixels.size, at => (a.pixels[at], b.pixels[at])),
-    )
+  (width, height) = (max(a.width, b.width), max(a.height, b.height))
+  screens_with(a, width, height, rule.background).all(with_a => {
+    screens_with(b, width, height, rule.background).all(with_b => {
+      differ_enough(format, rule, List.filled_by(width * height, at => (with_a[at], with_b[at])))
+    })
+  })
 }
 
 pub fn accepts(format: Format, rule: Distinctness, symbols: [Symbol]) -> Bool {

@@ -140,6 +140,39 @@ test "setup judges near copies of the unknown pattern as the model does" (
   set_up_beside_model(format, rule, [symbol_with(edit rng, :signal(:proceed), picture)])
 }
 
+// Adds this many columns and rows of background, shared at random between the two sides.
+fn with_margins(
+  edit rng: Rng,
+  picture: Picture,
+  columns: Int,
+  rows: Int,
+  background: Color,
+) -> Picture {
+  inner = Rect(rng.below(columns + 1), rng.below(rows + 1), picture.width, picture.height)
+  Picture(picture.width + columns, picture.height + rows, (x, y) => {
+    if inner.has(x, y) { picture.at(x - inner.x, y - inner.y) } else { background }
+  })
+}
+
+test "setup judges near copies with different margins as the model does" (
+  seed: u64,
+  format: Format,
+) {
+  var rng = random.new(seed)
+  rule = Distinctness { ..random_rule(edit rng), background: random_color(edit rng) }
+  core = Picture(4 + rng.below(5), 4 + rng.below(5), (_, _) => random_color(edit rng))
+
+  // Either picture can be the wider one, and either the taller.
+  (wider, taller) = (rng.below(7) - 3, rng.below(7) - 3)
+  a = with_margins(edit rng, core, max(wider, 0), max(taller, 0), rule.background)
+  b = with_margins(edit rng, core, max(-wider, 0), max(-taller, 0), rule.background)
+  near_b = near_copy(edit rng, rule, b)
+  set_up_beside_model(format, rule, [
+    symbol_with(edit rng, :signal(:stop), a),
+    symbol_with(edit rng, :signal(:proceed), near_b),
+  ])
+}
+
 const lenient = Distinctness { min_pixels: 1, min_contrast: 1 }
 
 fn acceptable_symbols(edit rng: Rng, format: Format) -> List<Symbol> {
