@@ -19,6 +19,6 @@
 - An alarm isn't latched. A symbol passes again on the first frame in which it's right.
 - A symbol is an opaque rectangle, and its cover fills all of it, including any overlay there.
 - A symbol needs at least two states, with one picture each, all of one size. Symbols' names have to be unique, and elements' names needn't be.
-- States of different symbols are compared for likeness too, if the symbols are the same size, and even if the layout doesn't use them.
+- States of different symbols are compared for likeness too, whatever their sizes, and even if the layout doesn't use them.
 - Each state has to be as distinct from the unknown pattern as from another state: both in its essential pixels, and as a whole against every shift of the pattern. So by default an all-white picture of 5 × 5 or less is refused.
 - Widths and heights go up to 65,535, as a display mode's do. Coordinates go that far either side of 0, and a row's padding up to that many bytes.

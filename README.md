@@ -37,7 +37,8 @@ fn main() {
 | `Screen` | A framebuffer's size, row padding and format: `:rgb565`, `:rgb888` or `:xrgb8888`, all little-endian. |
 | `State` | `:track(occupancy)`, `:switch(position, occupancy)`, `:signal(aspect)` or `:no_data`. See signaling.stet. |
 | `Symbol(name, faces)` | Your own symbol. Each `Face` has a state and a `Picture(width, height, (x, y) => color)`. |
-| `Distinctness` | An optional last argument of `Diagram`. By default, two states must differ in 16 pixels, each by 64 of 255 in some channel. |
+| `Distinctness` | An optional last argument of `Diagram`. By default, two states must differ in 16 pixels, each by 64 of 255 in some channel. If you draw on a color other than black, set `background` to it. |
+| `Painter(diagram, background)` | The background is optional, and black by default. |
 | `checker.inspect(frame, states)` | Returns the same alarms as `check`, but covers nothing. |
 | `SimulatedScreen` | A screen in memory. `inject` takes a `Fault`: `:covered`, `:stale`, `:moved` or `:flipped_bits`. |
 
@@ -60,10 +61,10 @@ The demo runs a junction through each kind of fault, prints the alarms, and save
 
 | Screen | Symbols | Setup | Draw | Check, all pass | Check and cover, all fail |
 |-|-|-|-|-|-|
-| 1920 × 1080 | 1,320 | 3 ms | 0.4 ms | 0.12 ms | 0.4 ms |
-| 3840 × 2160 | 5,360 | 10 ms | 4 ms | 2 ms | 4.5 ms |
+| 1920 × 1080 | 1,320 | 20 ms | 0.4 ms | 0.12 ms | 0.4 ms |
+| 3840 × 2160 | 5,360 | 25 ms | 4 ms | 2 ms | 4.5 ms |
 
-Setup compares every pair of elements, so its time grows with the square of their number.
+Setup compares every pair of elements, so its time grows with the square of their number. It also slides pictures of different sizes over each other, which can take seconds if they're hundreds of pixels across.
 
 ## What's proved
 These hold for every screen, symbol set, layout and frame. rules.stet says what they mean in pixels, and `stet prove --list-claims` lists the claims.
@@ -79,7 +80,7 @@ These hold for every screen, symbol set, layout and frame. rules.stet says what 
 **Setup**
 - A diagram has the screen and the symbols that you gave, and each element has its own position and the symbol that it names. A checker judges by the diagram that it was made from.
 - `Diagram` refuses a set or a layout exactly when one of these is true:
-  - Two pictures of one size stand for different states, and differ clearly in too few pixels.
+  - Two pictures stand for different states, and differ clearly in too few pixels. If their sizes differ, they're compared on the background, in each position where the narrower is within the wider's columns, and the shorter within the taller's rows.
   - A picture differs clearly from its cover in too few essential pixels.
   - A whole picture differs clearly in too few pixels from the checkerboard, shifted by any amount.
   - Two symbols share a name, or an element names one that's missing.
@@ -99,7 +100,7 @@ These hold for every screen, symbol set, layout and frame. rules.stet says what 
 - That the standard symbols look right. Tests follow each line from edge to edge, and read each signal's lamps, in every state and direction.
 - That the painter draws each symbol in its place and state, so that a frame with no fault passes.
 - That `Picture` keeps the colors that it's given, and that `mirrored` and `flipped` turn them the right way.
-- The default of 16 pixels and 64 of 255, and which error a refusal gives.
+- The defaults of 16 pixels, 64 of 255 and a black background, and which error a refusal gives.
 - `Screen.fill`, the simulated faults and screenshots.
 
 Refusals, alarms and covers are also compared with a plain model (model.tests), which shares no code with the package. It runs on random symbols of up to 80 × 46 pixels and 17 states, on an HD screen that's packed with standard symbols, and on symbols 65,535 pixels wide or high. Another test spoils each pixel of each standard picture in turn.

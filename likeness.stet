@@ -1,8 +1,9 @@
 // Refuses symbol sets in which an operator could take one state for another.
 
-part proofs/likeness
+part margins, proofs/likeness
 
 import ./colors { Color, Format }
+import ./geometry { Coordinate }
 import ./pictures { Picture, unknown_color, unknown_period }
 import ./signaling { State }
 import ./symbol_set { Face, Symbol }
@@ -74,11 +75,13 @@ fn Distinctness.confuses(self, format: Format, a: Face, b: Face) -> Bool {
 fn Distinctness.look_alike(self, format: Format, a: Picture, b: Picture) -> Bool {
   claim if a == b { result }
   claim result
-    == (a.width == b.width
-      and a.height == b.height
-      and @differences(format, a, b, a.pixels.size) < @min_pixels)
+    == if a.width == b.width and a.height == b.height {
+      @differences(format, a, b, a.pixels.size) < @min_pixels
+    } else {
+      not @differ_everywhere(format, a, b)
+    }
 
-  if a.width != b.width or a.height != b.height { return false }
+  if a.width != b.width or a.height != b.height { return @look_alike_anywhere(format, a, b) }
 
   var differing = 0
   for index, color in a.pixels {

@@ -84,3 +84,14 @@ test "one symbol's stop can't be another's proceed with a blank row added" {
   expect Distinctness {}.check(:rgb888, [usual, same]) succeeds
   expect Distinctness {}.check(:rgb888, [usual, swapped]) fails :states(_, _)
 }
+
+test "a wide margin only makes a difference if it shows against the background" {
+  usual = Symbol("usual", [lit(:stop, 30, red), lit(:proceed, 30, green)])
+  swapped = Symbol("swapped", [lit(:stop, 30, green), lit(:proceed, 30, red)].map(face => {
+    picture = Picture(16, 8, (x, y) => if x < 8 { black } else { face.picture.at(x - 8, y) })
+    Face { ..face, picture }
+  }))
+
+  expect Distinctness {}.check(:rgb888, [usual, swapped]) fails :states(_, _)
+  expect Distinctness { background: Color(0, 0, 64) }.check(:rgb888, [usual, swapped]) succeeds
+}

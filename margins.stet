@@ -1,0 +1,117 @@
+// Compares pictures of different sizes, which may differ only by a margin that can't be seen.
+//
+// One picture slides over the other, as far as the narrower stays within the wider's columns, and
+// the shorter within the taller's rows. `right` and `down` lead from a's corner to b's.
+
+part of likeness
+
+// A pixel of a picture that isn't the background.
+data Mark { x: Coordinate, y: Coordinate, color: Color }
+
+fn Distinctness.look_alike_anywhere(self, format: Format, a: Picture, b: Picture) -> Bool {
+  claim result == not @differ_everywhere(format, a, b)
+
+  // Most of a symbol is blank, and reading that again in each place would make setup slow.
+  (a_marks, b_marks) = (@marks(a), @marks(b))
+  (columns, rows) = (a.width - b.width, a.height - b.height)
+  for down in min(rows, 0)..max(rows, 0) + 1 {
+    for right in min(columns, 0)..max(columns, 0) + 1 {
+      if @look_alike_at(format, a, a_marks, b, b_marks, right, down) { return true }
+    }
+  }
+
+  false
+}
+
+fn Distinctness.look_alike_at(
+  self,
+  format: Format,
+  a: Picture,
+  a_marks: [Mark],
+  b: Picture,
+  b_marks: [Mark],
+  right: Coordinate,
+  down: Coordinate,
+) -> Bool {
+  claim result == (@differences_at(format, a, a_marks, b, b_marks, right, down) < @min_pixels)
+
+  var differing = 0
+  for index, mark in a_marks {
+    invariant differing == @differences_at(format, a, a_marks[..index], b, [], right, down)
+    invariant differing < @min_pixels
+
+    differing += Int(@tells_apart(format, mark.color, @color_at(b, mark.x - right, mark.y - down)))
+    if differing >= @min_pixels { return false }
+  }
+
+  for index, mark in b_marks {
+    invariant differing == @differences_at(format, a, a_marks, b, b_marks[..index], right, down)
+    invariant differing < @min_pixels
+
+    if @color_at(a, mark.x + right, mark.y + down) != @background { continue }
+    differing += Int(@tells_apart(format, mark.color, @background))
+    if differing >= @min_pixels { return false }
+  }
+
+  true
+}
+
+fn Distinctness.marks(self, picture: Picture) -> List<Mark> {
+  // Each pixel that isn't the background is there, just once.
+  claim result.size == picture.pixels.count(color => color != @background)
+  claim every mark in result {
+    mark.color != @background and mark.color == @color_at(picture, mark.x, mark.y)
+  }
+
+  claim every index in 1..result.size {
+    result[index - 1].place_in(picture) < result[index].place_in(picture)
+  }
+
+  var marks = List<Mark>()
+  for at, color in picture.pixels {
+    invariant every mark in marks { mark.place_in(picture) < at }
+
+    if color == @background { continue }
+    marks.push(Mark { x: at % picture.width, y: at / picture.width, color })
+  }
+
+  marks
+}
+
+// Beyond a picture's edges there's only the background.
+fn Distinctness.color_at(self, picture: Picture, x: Int, y: Int) -> Color {
+  if 0 <= x < picture.width and 0 <= y < picture.height { picture.at(x, y) } else { @background }
+}
+
+spec fn Mark.place_in(self, picture: Picture) -> Int { @y * picture.width + @x }
+
+spec fn Distinctness.differ_everywhere(self, format: Format, a: Picture, b: Picture) -> Bool {
+  (columns, rows) = (a.width - b.width, a.height - b.height)
+  every down in min(rows, 0)..max(rows, 0) + 1 {
+    every right in min(columns, 0)..max(columns, 0) + 1 {
+      @differences_at(format, a, @marks(a), b, @marks(b), right, down) >= @min_pixels
+    }
+  }
+}
+
+// How many pixels clearly differ: those where a has a mark, and then those where only b has.
+spec fn Distinctness.differences_at(
+  self,
+  format: Format,
+  a: Picture,
+  a_marks: [Mark],
+  b: Picture,
+  b_marks: [Mark],
+  right: Coordinate,
+  down: Coordinate,
+) -> Int {
+  on_a = a_marks.count(
+    mark => @tells_apart(format, mark.color, @color_at(b, mark.x - right, mark.y - down))
+  )
+  off_a = b_marks.count(mark => {
+    @color_at(a, mark.x + right, mark.y + down) == @background
+      and @tells_apart(format, mark.color, @background)
+  })
+
+  on_a + off_a
+}
