@@ -14,6 +14,12 @@ test "a symbol that's a pixel off the screen is refused" {
   expect Diagram(screen, [lamp()], [lamp_at(x, y)]) fails LayoutError.off_screen(_)
 }
 
+test "a refusal names the elements that are at fault" {
+  sound: List<Element> = [lamp_at(0, 0), lamp_at(8, 8), lamp_at(16, 0)]
+  expect Diagram(screen, [lamp()], sound + [lamp_at(17, 16)]) fails LayoutError.off_screen("17,16")
+  expect Diagram(screen, [lamp()], sound + [lamp_at(9, 9)]) fails LayoutError.overlap("8,8", "9,9")
+}
+
 test "symbols that share a pixel are refused" {
   elements = [lamp_at(8, 8), lamp_at(each(1, 8, 15), each(1, 8, 15))]
   expect Diagram(screen, [lamp()], elements) fails LayoutError.overlap("8,8", _)

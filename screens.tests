@@ -32,3 +32,10 @@ test "a fill colors just the part of its area that's on the screen" (
     }
   }
 }
+
+test "a fill leaves each row's padding as it was" {
+  screen = Screen { width: 1, height: 3, format: :rgb565, padding: 1 }
+  var frame: List<u8> = [9, 9, 1, 9, 9, 2, 9, 9, 3]
+  screen.fill(edit frame, screen.area(), Color(0, 0, 0))
+  expect frame == [0, 0, 1, 0, 0, 2, 0, 0, 3]
+}

@@ -1,3 +1,4 @@
+import ./colors { Format }
 import ./samples { green, red, sketch }
 
 // The last frame was all green, and this one has a red square in its top left corner.
@@ -18,6 +19,19 @@ test sketch_with {
   :moved(Rect(0, 0, 2, 2), 1, 1)             => "..GG .RRG GRRG"
   :moved(Rect(-1, -1, 3, 3), 3, -1)          => "..GR ..GG GGGG"
   :flipped_bits(Rect(1, 1, 2, 1), 0xff_00ff) => "RRGG RbWG GGGG"
+}
+
+test "a fault reaches every byte of its pixel and no other, in each format" {
+  format = each(Format.all)
+  var display = SimulatedScreen(Screen { width: 3, height: 1, format })
+  display.frame.fill(0xff)
+  middle = Rect(1, 0, 1, 1)
+  display.inject(
+    each(Fault.stale(middle), :moved(middle, 0, 1), :flipped_bits(middle, 0xffff_ffff))
+  )
+  for at, byte in display.frame {
+    expect byte == if at / format.pixel_bytes == 1 { 0 } else { 0xff }
+  }
 }
 
 test "a screenshot has what was last presented" {
