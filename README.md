@@ -42,7 +42,7 @@ fn main() {
 | `checker.inspect(frame, states)` | Returns the same alarms as `check`, but covers nothing. |
 | `SimulatedScreen` | A screen in memory. `inject` takes a `Fault`: `:covered`, `:stale`, `:moved` or `:flipped_bits`. |
 
-The checker makes its masks from the diagram, and uses nothing of the painter's, so it can check your own renderer too. The two do share the pictures, the layout and the code for a pixel's color and address. The check ends at the frame that you pass: it can't see a frozen monitor, or states that were already wrong. Report alarms by a second route too, since faulty memory may not hold the cover.
+The checker makes its masks from the diagram, and uses nothing of the painter's, so it can check your own renderer too. The two do share the pictures, the layout and the code for a pixel's color and address. If `check` fails, nothing was checked, so don't show that frame. The check ends at the frame that you pass: it can't see a frozen monitor, or states that were already wrong. Report alarms by a second route too, since faulty memory may not hold the cover.
 
 ### Standard symbols
 | Name | Size | Where its lines end |

@@ -86,7 +86,7 @@ fn unknown_strip(screen: Screen) -> List<u8> {
 
 // Checks every symbol, covers those that fail with the unknown pattern, and returns an alarm for
 // each of them, in the layout's order. Call it after all other drawing, just before the frame is
-// shown.
+// shown. If it fails, nothing has been checked or covered, so don't show the frame.
 pub fn Checker.check(self, edit frame: [u8], states: [State]) -> List<Alarm> fails FrameError {
   claim never panics
   claim terminates
