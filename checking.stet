@@ -194,6 +194,11 @@ fn Checker.cover(self, edit frame: [u8], site: Site) {
     invariant are_rows_covered(y, @screen, frame, site.area)
     invariant differ_only_in(site.area, @screen, old frame, frame)
 
+    // The row is inside the frame. Without this step, the prover doesn't always find that.
+    prove site.origin + y * stride + row_size <= frame.size by {
+      addresses_rise(@screen, site.area.right(), site.area.y + y, 0, @screen.height)
+    }
+
     spec before = frame
     pattern_row = @pattern[y % unknown_period * stride..][..row_size]
     frame[site.origin + y * stride..][..row_size].copy_from(pattern_row)
