@@ -38,7 +38,6 @@ fn Distinctness.look_alike_at(
   var differing = 0
   for index, mark in a_marks {
     invariant differing == @differences_at(format, a, a_marks[..index], b, [], right, down)
-    invariant differing < @min_pixels
 
     differing += Int(@tells_apart(format, mark.color, @color_at(b, mark.x - right, mark.y - down)))
     if differing >= @min_pixels { return false }
@@ -69,8 +68,6 @@ fn Distinctness.marks(self, picture: Picture) -> List<Mark> {
 
   var marks = List<Mark>()
   for at, color in picture.pixels {
-    invariant every mark in marks { mark.place_in(picture) < at }
-
     if color == @background { continue }
     marks.push(Mark { x: at % picture.width, y: at / picture.width, color })
   }

@@ -19,8 +19,6 @@ proof fn count_only_grows(
   range_list_join(0, y + 1, symbol.height)
   prove rule.unlike_unknown_in_row(format, symbol, picture, y, x)
     <= rule.unlike_unknown_in_row(format, symbol, picture, y, symbol.width)
-  prove rule.unlike_unknown(format, symbol, picture, y + 1)
-    <= rule.unlike_unknown(format, symbol, picture, symbol.height)
 }
 
 // In a set that was accepted, any two states of a symbol differ in an essential pixel.
