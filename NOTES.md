@@ -5,7 +5,6 @@
 - **Should two states that differ only by a shift be refused?** Pictures of one size are compared in place, so an 8 × 8 lamp is distinct from the same lamp one pixel over. Comparing every shift would also refuse symbols that show their state by position.
 - **Should a small white lamp be accepted?** A 5 × 5 one on black is refused as too like the unknown pattern, since about half of its essential pixels lie under white squares. The checker needs only one essential pixel to differ, so that rule could be relaxed.
 - **Should a stray copy of a symbol raise an alarm?** The spec says that changes outside the essential pixels never do. So a misplaced symbol is caught and covered where it belongs, and whatever landed elsewhere stays on the screen, unless it spoils another symbol. For the same reason, a standard switch that's drawn where a track or a bend belongs passes for it, if its line runs the same way with the same occupancy. Checking each symbol's whole rectangle would catch that.
-- **Should a refused check cover everything?** If the list of states is the wrong size, `check` fails and leaves the frame unchecked, so the caller mustn't show it. It could cover every symbol first.
 - **Should there be a smallest symbol?** The cover of one that's 4 × 4 or less is plain magenta, and not a checkerboard. Setup could refuse those.
 
 ## Rules that must always hold
@@ -15,11 +14,13 @@
 4. A symbol that fails is covered with the unknown pattern, and covering it harms no other symbol.
 5. The unknown pattern is never mistaken for a state.
 6. A symbol set in which two states look too much alike is refused at setup.
+7. After `check` on a frame of the right size, whether it succeeds or fails, each symbol has either passed or is wholly covered.
 
 ## Other rules
 - An essential pixel has to match exactly, so dimming or dithering before the check fails it. The unused byte of xrgb8888 and a row's padding are ignored.
 - Only pixels are judged. A stale or shifted symbol whose essential pixels happen to be right passes.
 - A state that an element's symbol has no picture for, as `no_data` usually is, is drawn as unknown and raises a `no_picture` alarm. The rest of the frame is still checked.
+- With the wrong number of states, `check` covers every element and then fails, while `draw` fails and changes nothing. If the frame's size is wrong too, that's the error, and nothing is covered.
 - An alarm isn't latched. A symbol passes again on the first frame in which it's right.
 - A symbol is an opaque rectangle, and its cover fills all of it, including any overlay there.
 - A symbol needs at least two states, with one picture each, all of one size. Symbols' names have to be unique, and elements' names needn't be.
