@@ -1,4 +1,6 @@
+import ./geometry { Rect }
 import ./samples { black, green, lit, red }
+import ./signaling { Aspect }
 
 fn check_faces(faces: [Face], format: Format = :xrgb8888, rule: Distinctness = Distinctness {}) {
   rule.check(format, [Symbol("a", faces)])
@@ -94,4 +96,28 @@ test "a wide margin only makes a difference if it shows against the background" 
 
   expect Distinctness {}.check(:rgb888, [usual, swapped]) fails :states(_, _)
   expect Distinctness { background: Color(0, 0, 64) }.check(:rgb888, [usual, swapped]) succeeds
+}
+
+// A black face that's 16 pixels wide, with an 8 by 8 lamp whose corner is at `left` and `top`.
+fn lamp_face(aspect: Aspect, color: Color, left: Int, top: Int, height: Int = 16) -> Face {
+  lamp = Rect(left, top, 8, 8)
+  picture = Picture(16, height, (x, y) => if lamp.has(x, y) { color } else { black })
+  Face { state: :signal(aspect), picture }
+}
+
+test "one symbol's stop can't be another's proceed, moved by a pixel" {
+  height = each(16, 17)
+  a = Symbol("a", [lamp_face(:stop, red, 4, 4), lamp_face(:proceed, green, 4, 4)])
+  b = Symbol("b", [lamp_face(:stop, green, 5, 4, height), lamp_face(:proceed, red, 5, 4, height)])
+  expect Distinctness {}.check(:xrgb8888, [a, b]) fails :states(_, _)
+}
+
+test "a lamp can show its state by position, but only if it moves more than 2 pixels" {
+  stop = lamp_face(:stop, red, 4, 4)
+  expect check_faces([stop, lamp_face(:proceed, red, 6, 2)]) fails TooAlike.states(_, _)
+
+  // At the nearest shift, exactly 16 pixels differ.
+  faces = [stop, lamp_face(:proceed, red, 7, 4)]
+  expect check_faces(faces) succeeds
+  expect check_faces(faces, rule: Distinctness { min_pixels: 17 }) fails TooAlike.states(_, _)
 }
