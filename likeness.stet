@@ -74,12 +74,7 @@ fn Distinctness.confuses(self, format: Format, a: Face, b: Face) -> Bool {
 
 fn Distinctness.look_alike(self, format: Format, a: Picture, b: Picture) -> Bool {
   claim if a == b { result }
-  claim result
-    == if a.width == b.width and a.height == b.height {
-      @differences(format, a, b, a.pixels.size) < @min_pixels
-    } else {
-      not @differ_everywhere(format, a, b)
-    }
+  claim result == not @differ_everywhere(format, a, b)
 
   if a.width != b.width or a.height != b.height { return @look_alike_anywhere(format, a, b) }
 

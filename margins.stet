@@ -5,6 +5,9 @@
 
 part of likeness
 
+// The smallest picture can lie past the far edge of the largest, which a Coordinate can't reach.
+type Offset = Int where -65_536 <= it <= 65_536
+
 // A pixel of a picture that isn't the background.
 data Mark { x: Coordinate, y: Coordinate, color: Color }
 
@@ -30,8 +33,8 @@ fn Distinctness.look_alike_at(
   a_marks: [Mark],
   b: Picture,
   b_marks: [Mark],
-  right: Coordinate,
-  down: Coordinate,
+  right: Offset,
+  down: Offset,
 ) -> Bool {
   claim result == (@differences_at(format, a, a_marks, b, b_marks, right, down) < @min_pixels)
 
@@ -82,10 +85,12 @@ fn Distinctness.color_at(self, picture: Picture, x: Int, y: Int) -> Color {
 
 spec fn Mark.place_in(self, picture: Picture) -> Int { @y * picture.width + @x }
 
+// Enough pixels clearly differ wherever one picture lies within the other, or up to 2 pixels from
+// there.
 spec fn Distinctness.differ_everywhere(self, format: Format, a: Picture, b: Picture) -> Bool {
   (columns, rows) = (a.width - b.width, a.height - b.height)
-  every down in min(rows, 0)..max(rows, 0) + 1 {
-    every right in min(columns, 0)..max(columns, 0) + 1 {
+  every down in min(rows, 0) - 2..=max(rows, 0) + 2 {
+    every right in min(columns, 0) - 2..=max(columns, 0) + 2 {
       @differences_at(format, a, @marks(a), b, @marks(b), right, down) >= @min_pixels
     }
   }
@@ -99,8 +104,8 @@ spec fn Distinctness.differences_at(
   a_marks: [Mark],
   b: Picture,
   b_marks: [Mark],
-  right: Coordinate,
-  down: Coordinate,
+  right: Offset,
+  down: Offset,
 ) -> Int {
   on_a = a_marks.count(
     mark => @tells_apart(format, mark.color, @color_at(b, mark.x - right, mark.y - down))

@@ -69,30 +69,50 @@ fn differ_enough(format: Format, rule: Distinctness, pairs: [(Color, Color)]) ->
   clear >= rule.min_pixels
 }
 
-// The pixels of a screen of this size, for each place where the picture fits on it.
-fn screens_with(picture: Picture, width: Int, height: Int, background: Color) -> List<List<Color>> {
-  var screens = List<List<Color>>()
-  for top in 0..=height - picture.height {
-    for left in 0..=width - picture.width {
-      var pixels = List.filled(width * height, background)
-      for at, color in picture.pixels {
-        pixels[(top + at / picture.width) * width + left + at % picture.width] = color
-      }
-
-      screens.push(pixels)
+// How far from the start of one length another may start. The shorter lies anywhere within the
+// longer, and then it's moved by up to 2 pixels.
+fn offsets(first: Int, second: Int) -> Set<Int> {
+  longer = max(first, second)
+  var found = Set<Int>()
+  for first_start in 0..=longer - first {
+    for second_start in 0..=longer - second {
+      for moved in [-2, -1, 0, 1, 2] { found.add(second_start + moved - first_start) }
     }
   }
 
-  screens
+  found
+}
+
+// The pixels of a screen that has just this picture on its background.
+fn screen_with(
+  picture: Picture,
+  left: Int,
+  top: Int,
+  width: Int,
+  height: Int,
+  background: Color,
+) -> List<Color> {
+  var pixels = List.filled(width * height, background)
+  for at, color in picture.pixels {
+    pixels[(top + at / picture.width) * width + left + at % picture.width] = color
+  }
+
+  pixels
 }
 
 fn are_distinct(format: Format, rule: Distinctness, a: Picture, b: Picture) -> Bool {
-  (width, height) = (max(a.width, b.width), max(a.height, b.height))
-  screens_with(a, width, height, rule.background).all(with_a => {
-    screens_with(b, width, height, rule.background).all(with_b => {
-      differ_enough(format, rule, List.filled_by(width * height, at => (with_a[at], with_b[at])))
-    })
-  })
+  for down in offsets(a.height, b.height) {
+    for right in offsets(a.width, b.width) {
+      (left, top) = (max(-right, 0), max(-down, 0))
+      (width, height) = (left + max(a.width, right + b.width), top + max(a.height, down + b.height))
+      with_a = screen_with(a, left, top, width, height, rule.background)
+      with_b = screen_with(b, left + right, top + down, width, height, rule.background)
+      pairs = List.filled_by(width * height, at => (with_a[at], with_b[at]))
+      if not differ_enough(format, rule, pairs) { return false }
+    }
+  }
+
+  true
 }
 
 pub fn accepts(format: Format, rule: Distinctness, symbols: [Symbol]) -> Bool {

@@ -140,6 +140,14 @@ test "setup judges near copies of the unknown pattern as the model does" (
   set_up_beside_model(format, rule, [symbol_with(edit rng, :signal(:proceed), picture)])
 }
 
+// What's seen of a picture through a window, which may crop it or take in some background.
+fn seen_through(window: Rect, picture: Picture, background: Color) -> Picture {
+  inner = Rect(-window.x, -window.y, picture.width, picture.height)
+  Picture(window.width, window.height, (x, y) => {
+    if inner.has(x, y) { picture.at(x - inner.x, y - inner.y) } else { background }
+  })
+}
+
 // Adds this many columns and rows of background, shared at random between the two sides.
 fn with_margins(
   edit rng: Rng,
@@ -148,10 +156,9 @@ fn with_margins(
   rows: Int,
   background: Color,
 ) -> Picture {
-  inner = Rect(rng.below(columns + 1), rng.below(rows + 1), picture.width, picture.height)
-  Picture(picture.width + columns, picture.height + rows, (x, y) => {
-    if inner.has(x, y) { picture.at(x - inner.x, y - inner.y) } else { background }
-  })
+  (left, top) = (rng.below(columns + 1), rng.below(rows + 1))
+  window = Rect(-left, -top, picture.width + columns, picture.height + rows)
+  seen_through(window, picture, background)
 }
 
 test "setup judges near copies with different margins as the model does" (
@@ -171,6 +178,28 @@ test "setup judges near copies with different margins as the model does" (
     symbol_with(edit rng, :signal(:stop), a),
     symbol_with(edit rng, :signal(:proceed), near_b),
   ])
+}
+
+test "setup judges near copies that have been moved as the model does" (seed: u64, format: Format) {
+  var rng = random.new(seed)
+  rule = Distinctness { ..random_rule(edit rng), background: random_color(edit rng) }
+  core = Picture(4 + rng.below(4), 4 + rng.below(4), (_, _) => random_color(edit rng))
+  a = with_margins(edit rng, core, rng.below(7), rng.below(7), rule.background)
+
+  // It moves by up to 3 pixels each way, which is one too many, and it may be cut off at an edge.
+  (wider, taller) = if rng.chance(0.5) { (0, 0) } else { (rng.below(5) - 2, rng.below(5) - 2) }
+  window = Rect(rng.below(7) - 3, rng.below(7) - 3, a.width + wider, a.height + taller)
+  b = near_copy(edit rng, rule, seen_through(window, a, rule.background))
+  set_up_beside_model(format, rule, [
+    symbol_with(edit rng, :signal(:stop), a),
+    symbol_with(edit rng, :signal(:proceed), b),
+  ])
+
+  if wider == 0 and taller == 0 {
+    stop = Face { state: :signal(:stop), picture: a }
+    proceed = Face { state: :signal(:proceed), picture: b }
+    set_up_beside_model(format, rule, [Symbol("both", [stop, proceed])])
+  }
 }
 
 const lenient = Distinctness { min_pixels: 1, min_contrast: 1 }
