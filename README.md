@@ -53,6 +53,9 @@ The checker makes its masks from the diagram, and uses nothing of the painter's,
 | `diagonal_down`, `diagonal_up` | 48 × 32 | The top and bottom edges, 8 pixels in from opposite corners |
 | `signal_right`, `signal_left` | 48 × 16 | |
 
+## Limits
+- Two states have to stay distinct when one is shifted by up to 2 pixels each way. Longer shifts aren't compared, so a symbol can show its state by position: an 8 × 8 lamp that moves 3 pixels is accepted.
+
 ## Demo and speed
     stet run demo/main.stet -- tmp/frames
     stet build bench/main.stet -o tmp/bench && tmp/bench
@@ -80,7 +83,7 @@ These hold for every screen, symbol set, layout and frame. rules.stet says what 
 **Setup**
 - A diagram has the screen and the symbols that you gave, and each element has its own position and the symbol that it names. A checker judges by the diagram that it was made from.
 - `Diagram` refuses a set or a layout exactly when one of these is true:
-  - Two pictures stand for different states, and differ clearly in too few pixels. If their sizes differ, they're compared on the background, in each position where the narrower is within the wider's columns, and the shorter within the taller's rows.
+  - Two pictures stand for different states, and differ clearly in too few pixels. They're compared in each position where the narrower is within the wider's columns and the shorter within the taller's rows, and also moved from there by up to 2 pixels across, up to 2 up or down, or both. Every pixel of either picture counts, and beyond a picture's edges is the background.
   - A picture differs clearly from its cover in too few essential pixels.
   - A whole picture differs clearly in too few pixels from the checkerboard, shifted by any amount.
   - Two symbols share a name, or an element names one that's missing.

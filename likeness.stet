@@ -72,23 +72,6 @@ fn Distinctness.confuses(self, format: Format, a: Face, b: Face) -> Bool {
   a.state != b.state and @look_alike(format, a.picture, b.picture)
 }
 
-fn Distinctness.look_alike(self, format: Format, a: Picture, b: Picture) -> Bool {
-  claim if a == b { result }
-  claim result == not @differ_everywhere(format, a, b)
-
-  if a.width != b.width or a.height != b.height { return @look_alike_anywhere(format, a, b) }
-
-  var differing = 0
-  for index, color in a.pixels {
-    invariant differing == @differences(format, a, b, index) and differing < @min_pixels
-
-    differing += Int(@tells_apart(format, color, b.pixels[index]))
-    if differing >= @min_pixels { return false }
-  }
-
-  true
-}
-
 // Only essential pixels count here. They're all that the checker reads, so a state that differed
 // from the pattern only elsewhere would pass while it was covered.
 fn Distinctness.looks_unknown(self, format: Format, symbol: Symbol, picture: Picture) -> Bool {
@@ -210,13 +193,6 @@ spec fn Distinctness.separates(self, format: Format, first: Symbol, second: Symb
       a.state == b.state or not @look_alike(format, a.picture, b.picture)
     }
   }
-}
-
-// How many of the first `count` pixels clearly differ.
-spec fn Distinctness.differences(self, format: Format, a: Picture, b: Picture, count: Int) -> Int {
-  range_list(0, count).count(at => {
-    at < a.pixels.size and at < b.pixels.size and @tells_apart(format, a.pixels[at], b.pixels[at])
-  })
 }
 
 // How many essential pixels of the first `count` rows clearly differ from the unknown pattern.

@@ -1,5 +1,5 @@
 import ./geometry { Rect }
-import ./samples { black, green, lit, red }
+import ./samples { black, green, lit, red, solid }
 import ./signaling { Aspect }
 
 fn check_faces(faces: [Face], format: Format = :xrgb8888, rule: Distinctness = Distinctness {}) {
@@ -120,4 +120,11 @@ test "a lamp can show its state by position, but only if it moves more than 2 pi
   faces = [stop, lamp_face(:proceed, red, 7, 4)]
   expect check_faces(faces) succeeds
   expect check_faces(faces, rule: Distinctness { min_pixels: 17 }) fails TooAlike.states(_, _)
+}
+
+test "a picture can be compared past either end of the longest one that there can be" {
+  (width, height) = each((65_535, 1), (1, 65_535))
+  long = Symbol("long", [solid(:stop, red, width, height), solid(:proceed, green, width, height)])
+  dot = Symbol("dot", [solid(:stop, red, 1, 1), solid(:proceed, green, 1, 1)])
+  expect Distinctness { min_pixels: 1 }.check(:xrgb8888, [long, dot]) succeeds
 }

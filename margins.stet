@@ -1,9 +1,13 @@
-// Compares pictures of different sizes, which may differ only by a margin that can't be seen.
+// Compares two pictures, which may differ only by a margin or a small shift that can't be seen.
 //
 // One picture slides over the other, as far as the narrower stays within the wider's columns, and
-// the shorter within the taller's rows. `right` and `down` lead from a's corner to b's.
+// the shorter within the taller's rows, and then `max_shift` further each way. `right` and `down`
+// lead from a's corner to b's.
 
 part of likeness
+
+// Longer shifts aren't compared, so that a symbol can show its state by position.
+const max_shift = 2
 
 // The smallest picture can lie past the far edge of the largest, which a Coordinate can't reach.
 type Offset = Int where -65_536 <= it <= 65_536
@@ -11,14 +15,19 @@ type Offset = Int where -65_536 <= it <= 65_536
 // A pixel of a picture that isn't the background.
 data Mark { x: Coordinate, y: Coordinate, color: Color }
 
-fn Distinctness.look_alike_anywhere(self, format: Format, a: Picture, b: Picture) -> Bool {
+fn Distinctness.look_alike(self, format: Format, a: Picture, b: Picture) -> Bool {
+  claim if a == b { result }
   claim result == not @differ_everywhere(format, a, b)
 
   // Most of a symbol is blank, and reading that again in each place would make setup slow.
   (a_marks, b_marks) = (@marks(a), @marks(b))
+  prove if a == b { @differences_at(format, a, a_marks, b, b_marks, 0, 0) == 0 }
+
   (columns, rows) = (a.width - b.width, a.height - b.height)
-  for down in min(rows, 0)..max(rows, 0) + 1 {
-    for right in min(columns, 0)..max(columns, 0) + 1 {
+  for down in min(rows, 0) - max_shift..max(rows, 0) + max_shift + 1 {
+    invariant every above in min(rows, 0) - 2..down { @differ_along_row(format, a, b, above) }
+
+    for right in min(columns, 0) - max_shift..max(columns, 0) + max_shift + 1 {
       if @look_alike_at(format, a, a_marks, b, b_marks, right, down) { return true }
     }
   }
@@ -88,11 +97,20 @@ spec fn Mark.place_in(self, picture: Picture) -> Int { @y * picture.width + @x }
 // Enough pixels clearly differ wherever one picture lies within the other, or up to 2 pixels from
 // there.
 spec fn Distinctness.differ_everywhere(self, format: Format, a: Picture, b: Picture) -> Bool {
-  (columns, rows) = (a.width - b.width, a.height - b.height)
-  every down in min(rows, 0) - 2..=max(rows, 0) + 2 {
-    every right in min(columns, 0) - 2..=max(columns, 0) + 2 {
-      @differences_at(format, a, @marks(a), b, @marks(b), right, down) >= @min_pixels
-    }
+  rows = a.height - b.height
+  every down in min(rows, 0) - 2..=max(rows, 0) + 2 { @differ_along_row(format, a, b, down) }
+}
+
+spec fn Distinctness.differ_along_row(
+  self,
+  format: Format,
+  a: Picture,
+  b: Picture,
+  down: Offset,
+) -> Bool {
+  columns = a.width - b.width
+  every right in min(columns, 0) - 2..=max(columns, 0) + 2 {
+    @differences_at(format, a, @marks(a), b, @marks(b), right, down) >= @min_pixels
   }
 }
 

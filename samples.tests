@@ -1,7 +1,7 @@
 // Samples that the tests of several modules share.
 
 import ./colors { Color }
-import ./geometry { Coordinate }
+import ./geometry { Coordinate, Extent }
 import ./layout { Element }
 import ./pictures { Picture }
 import ./screens { Screen }
@@ -16,6 +16,10 @@ pub const green = Color(0, 255, 0)
 pub fn lit(aspect: Aspect, count: Int, color: Color = red) -> Face {
   picture = Picture(8, 8, (x, y) => if y * 8 + x < count { color } else { black })
   Face { state: :signal(aspect), picture }
+}
+
+pub fn solid(aspect: Aspect, color: Color, width: Extent, height: Extent) -> Face {
+  Face { state: :signal(aspect), picture: Picture(width, height, (_, _) => color) }
 }
 
 // An 8 by 8 signal whose top half is red or green. Its bottom half is black, and isn't essential.

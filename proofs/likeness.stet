@@ -38,15 +38,7 @@ pub proof fn differing_pixel_exists(
     }
   }
 
-  spec size = a.picture.pixels.size
-  prove rule.differences(format, a.picture, b.picture, size) >= 1
-  if range_list(0, size)
-        .first_where(at => rule.tells_apart(format, a.picture.pixels[at], b.picture.pixels[at]))
-      is some(at) {
-    spec x = at % symbol.width
-    spec y = at / symbol.width
-    prove 0 <= y < symbol.height and y * symbol.width + x == at
-    prove format.encode(a.picture.at(x, y)) != format.encode(b.picture.at(x, y))
-    prove symbol.is_essential(format, x, y)
-  }
+  spec a_marks = rule.marks(a.picture)
+  spec b_marks = rule.marks(b.picture)
+  prove rule.differences_at(format, a.picture, a_marks, b.picture, b_marks, 0, 0) >= 1
 }
