@@ -1,4 +1,6 @@
-import ./samples { lamp, lamp_at, sketch }
+import ./layout { Element }
+import ./samples { green, lamp, lamp_at, red, sketch, solid }
+import ./symbol_set { Face }
 
 fn two_lamps(screen: Screen) -> Painter {
   Painter(Diagram(screen, [lamp()], [lamp_at(0, 0), lamp_at(9, 1)]), Color(0, 0, 255))
@@ -44,4 +46,29 @@ test "a frame or a list of states of the wrong size is refused" {
   var frame = List.filled(800, u8(0))
   expect painter.draw(edit frame[1..], [:no_data, :no_data]) fails :wrong_frame_size(800, 799)
   expect painter.draw(edit frame, [:no_data]) fails :wrong_state_count(2, 1)
+}
+
+const gray = Color(128, 128, 128)
+const screen_50 = Screen { width: 50, height: 50 }
+
+fn plain_signal() -> Symbol {
+  Symbol("a", [solid(:stop, red, 16, 16), solid(:proceed, green, 16, 16)])
+}
+
+// Its colors are swapped, and only a 17th row of gray tells it from the plain one.
+fn underlined_signal() -> Symbol {
+  Symbol("b", [solid(:stop, green, 16, 16), solid(:proceed, red, 16, 16)].map(face => {
+    picture = Picture(16, 17, (x, y) => if y < 16 { face.picture.at(x, y) } else { gray })
+    Face { ..face, picture }
+  }))
+}
+
+fn in_corner(symbol: Str) -> List<Element> { [Element { name: "S1", symbol, x: 0, y: 0 }] }
+
+test "a set that's accepted isn't painted on a color that hides its differences" {
+  symbols = [plain_signal(), underlined_signal()]
+  var proceed = screen_50.new_frame(), stop = screen_50.new_frame()
+  Painter(Diagram(screen_50, symbols, in_corner("a")), gray).draw(edit proceed, [:signal(:proceed)])
+  Painter(Diagram(screen_50, symbols, in_corner("b")), gray).draw(edit stop, [:signal(:stop)])
+  expect proceed != stop
 }
