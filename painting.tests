@@ -1,4 +1,5 @@
 import ./layout { Element }
+import ./likeness { Distinctness }
 import ./samples { green, lamp, lamp_at, red, sketch, solid }
 import ./symbol_set { Face }
 
@@ -71,4 +72,22 @@ test "a set that's accepted isn't painted on a color that hides its differences"
   Painter(Diagram(screen_50, symbols, in_corner("a")), gray).draw(edit proceed, [:signal(:proceed)])
   Painter(Diagram(screen_50, symbols, in_corner("b")), gray).draw(edit stop, [:signal(:stop)])
   expect proceed != stop
+}
+
+test "every pixel around the symbols has the color that the set was judged on" (
+  background: Color,
+  format: Format,
+  padding: u8,
+  earlier: u8,
+) {
+  screen = Screen { width: 20, height: 12, format, padding }
+  diagram = Diagram(screen, [lamp()], [lamp_at(1, 1), lamp_at(11, 3)], Distinctness { background })
+  var frame = List.filled(screen.frame_size(), earlier)
+  Painter(diagram).draw(edit frame, [:signal(:stop), :no_data])
+  for y in 0..screen.height {
+    for x in 0..screen.width {
+      if diagram.placements.any(placed => placed.area.has(x, y)) { continue }
+      expect screen.pixel(frame, x, y) == format.shown(background)
+    }
+  }
 }
