@@ -12,7 +12,7 @@
 3. Every symbol is checked on every frame, whatever happened to other symbols or on earlier frames.
 4. A symbol that fails is covered with the unknown pattern, and covering it harms no other symbol.
 5. The unknown pattern is never mistaken for a state.
-6. No diagram is made from a set in which two states look too alike, in place or within 2 pixels.
+6. No diagram is made from a set in which two states look too alike, in place or within 2 pixels, on the background that it's painted on.
 7. After `check` on a frame of the right size, whether it succeeds or fails, each symbol has either passed or is wholly covered.
 
 ## Other rules

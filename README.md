@@ -37,8 +37,8 @@ fn main() {
 | `Screen` | A framebuffer's size, row padding and format: `:rgb565`, `:rgb888` or `:xrgb8888`, all little-endian. |
 | `State` | `:track(occupancy)`, `:switch(position, occupancy)`, `:signal(aspect)` or `:no_data`. See signaling.stet. |
 | `Symbol(name, faces)` | Your own symbol. Each `Face` has a state and a `Picture(width, height, (x, y) => color)`. |
-| `Distinctness` | An optional last argument of `Diagram`. By default, two states must differ in 16 pixels, each by 64 of 255 in some channel. If you draw on a color other than black, set `background` to it. |
-| `Painter(diagram, background)` | The background is optional, and black by default. |
+| `Distinctness` | An optional last argument of `Diagram`. By default, two states must differ in 16 pixels, each by 64 of 255 in some channel. It also holds the background, which is black by default: `Distinctness { background: Color(128, 128, 128) }`. |
+| `Painter(diagram)` | Always draws on the background that the set was judged on. A renderer of your own has to use that color too, which is `diagram.distinctness.background`. |
 | `checker.inspect(frame, states)` | Returns the same alarms as `check`, but covers nothing. |
 | `SimulatedScreen` | A screen in memory. `inject` takes a `Fault`: `:covered`, `:stale`, `:moved` or `:flipped_bits`. |
 
@@ -91,7 +91,7 @@ These hold for every screen, symbol set, layout and frame. rules.stet says what 
 - `Symbol` accepts just those lists that have two or more pictures, of one size, for different states.
 - Making a `Diagram` or a `Checker` never panics.
 
-**Drawing** a frame allocates no memory. Nothing else is proved about it, since the checker doesn't trust it.
+**Drawing** a frame allocates no memory, and a painter is made with the background that its set was judged on. Nothing else is proved about it, since the checker doesn't trust it.
 
 ### Where the proofs stop
 - They take the pictures as given. Nothing proves that a picture looks like its state, or that the measure of likeness matches an operator's eyes.
@@ -101,7 +101,7 @@ These hold for every screen, symbol set, layout and frame. rules.stet says what 
 
 ## What's only tested
 - That the standard symbols look right. Tests follow each line from edge to edge, and read each signal's lamps, in every state and direction.
-- That the painter draws each symbol in its place and state, so that a frame with no fault passes.
+- That the painter draws each symbol in its place and state, so that a frame with no fault passes, and fills the rest with its background.
 - That `Picture` keeps the colors that it's given, and that `mirrored` and `flipped` turn them the right way.
 - The defaults of 16 pixels, 64 of 255 and a black background, and which error a refusal gives.
 - `Screen.fill`, the simulated faults and screenshots.

@@ -20,13 +20,11 @@ pub type Painter {
   placements: List<Placement>,
 }
 
-pub fn Painter.new(
-  diagram: Diagram,
-  background: Color = Color { red: 0, green: 0, blue: 0 },
-) -> Painter {
+pub fn Painter.new(diagram: Diagram) -> Painter {
   // On any other color, two states that setup accepted could look the same.
   claim result.background == diagram.distinctness.background
 
+  background = diagram.distinctness.background
   sheets = diagram.symbols.map(symbol => SpriteSheet(symbol, diagram.screen.format))
   Painter { screen: diagram.screen, background, sheets, placements: diagram.placements }
 }

@@ -1,10 +1,12 @@
+import ./checking { Checker }
 import ./layout { Element }
-import ./likeness { Distinctness }
-import ./samples { green, lamp, lamp_at, red, sketch, solid }
+import ./likeness { Distinctness, TooAlike }
+import ./samples { black, green, lamp, lamp_at, red, sketch, solid }
 import ./symbol_set { Face }
 
 fn two_lamps(screen: Screen) -> Painter {
-  Painter(Diagram(screen, [lamp()], [lamp_at(0, 0), lamp_at(9, 1)]), Color(0, 0, 255))
+  on_blue = Distinctness { background: Color(0, 0, 255) }
+  Painter(Diagram(screen, [lamp()], [lamp_at(0, 0), lamp_at(9, 1)], on_blue))
 }
 
 test "each symbol is drawn in its place and its state, over the background" {
@@ -50,6 +52,7 @@ test "a frame or a list of states of the wrong size is refused" {
 }
 
 const gray = Color(128, 128, 128)
+const on_gray = Distinctness { background: gray }
 const screen_50 = Screen { width: 50, height: 50 }
 
 fn plain_signal() -> Symbol {
@@ -68,10 +71,21 @@ fn in_corner(symbol: Str) -> List<Element> { [Element { name: "S1", symbol, x: 0
 
 test "a set that's accepted isn't painted on a color that hides its differences" {
   symbols = [plain_signal(), underlined_signal()]
+  expect Diagram(screen_50, symbols, [], on_gray) fails TooAlike.states(_, _)
+
   var proceed = screen_50.new_frame(), stop = screen_50.new_frame()
-  Painter(Diagram(screen_50, symbols, in_corner("a")), gray).draw(edit proceed, [:signal(:proceed)])
-  Painter(Diagram(screen_50, symbols, in_corner("b")), gray).draw(edit stop, [:signal(:stop)])
+  Painter(Diagram(screen_50, symbols, in_corner("a"))).draw(edit proceed, [:signal(:proceed)])
+  Painter(Diagram(screen_50, symbols, in_corner("b"))).draw(edit stop, [:signal(:stop)])
   expect proceed != stop
+  expect [screen_50.pixel(proceed, 0, 16), screen_50.pixel(stop, 0, 16)] == [black, gray]
+}
+
+test "a set that's set up on gray is painted on gray, and passes" {
+  diagram = Diagram(screen_50, [plain_signal()], in_corner("a"), on_gray)
+  var frame = screen_50.new_frame()
+  Painter(diagram).draw(edit frame, [:signal(:stop)])
+  expect [screen_50.pixel(frame, 0, 0), screen_50.pixel(frame, 20, 20)] == [red, gray]
+  expect Checker(diagram).check(edit frame, [:signal(:stop)]) == []
 }
 
 test "every pixel around the symbols has the color that the set was judged on" (
