@@ -42,7 +42,7 @@ fn main() {
 | `checker.inspect(frame, states)` | Returns the same alarms as `check`, but covers nothing. |
 | `SimulatedScreen` | A screen in memory. `inject` takes a `Fault`: `:covered`, `:stale`, `:moved` or `:flipped_bits`. |
 
-The checker makes its masks from the diagram, and uses nothing of the painter's, so it can check your own renderer too. The two do share the pictures, the layout and the code for a pixel's color and address. If `check` fails, nothing was checked, so don't show that frame. The check ends at the frame that you pass: it can't see a frozen monitor, or states that were already wrong. Report alarms by a second route too, since faulty memory may not hold the cover.
+The checker makes its masks from the diagram, and uses nothing of the painter's, so it can check your own renderer too. The two do share the pictures, the layout and the code for a pixel's color and address. With the wrong number of states, `check` covers every symbol and then fails. A frame of the wrong size is neither checked nor covered, so don't show that one. The check ends at the frame that you pass: it can't see a frozen monitor, or states that were already wrong. Report alarms by a second route too, since faulty memory may not hold the cover.
 
 ### Standard symbols
 | Name | Size | Where its lines end |
@@ -78,7 +78,9 @@ These hold for every screen, symbol set, layout and frame. rules.stet says what 
 - No frame passes for two states of one element, so a symbol that still shows an earlier state always fails.
 - `check` covers every pixel of each failed symbol with the checkerboard, and changes no other byte of the frame.
 - After that, a symbol that passed still passes, and a covered one passes for no state.
-- A check always finishes, and never panics. It's refused only if the frame or the list of states is the wrong size, and the frame is then left as it was.
+- A check always finishes, and never panics. It's refused exactly if the frame or the list of states is the wrong size.
+- A frame of the wrong size is left as it was. If only the number of states is wrong, `check` covers every symbol, and changes no other byte.
+- So after `check` on a frame of the right size, whether it succeeds or fails, each symbol has either passed or is wholly covered.
 
 **Setup**
 - A diagram has the screen and the symbols that you gave, and each element has its own position and the symbol that it names. A checker judges by the diagram that it was made from.

@@ -86,7 +86,8 @@ fn unknown_strip(screen: Screen) -> List<u8> {
 
 // Checks every symbol, covers those that fail with the unknown pattern, and returns an alarm for
 // each of them, in the layout's order. Call it after all other drawing, just before the frame is
-// shown. If it fails, nothing has been checked or covered, so don't show the frame.
+// shown. With the wrong number of states, it covers every symbol and then fails. A frame of the
+// wrong size is neither checked nor covered, so don't show that one.
 pub fn Checker.check(self, edit frame: [u8], states: [State]) -> List<Alarm> fails FrameError {
   claim never panics
   claim terminates
@@ -96,7 +97,22 @@ pub fn Checker.check(self, edit frame: [u8], states: [State]) -> List<Alarm> fai
     lists_failures(@diagram, result, states.size, old frame, states)
   }
 
-  claim if fails or result.is_empty() { frame == old frame }
+  claim if frame.size != @diagram.screen.frame_size() or (succeeds and result.is_empty()) {
+    frame == old frame
+  }
+
+  // With the wrong number of states, every symbol is covered, and no other byte changes.
+  claim if fails and frame.size == @diagram.screen.frame_size() {
+    covers_first(@diagram, @diagram.placements.size, old frame, frame)
+  }
+
+  // Even a caller who ignores a failure shows no symbol that hasn't been checked.
+  claim if frame.size == @diagram.screen.frame_size() {
+    every element, placed in @diagram.placements {
+      is_covered(@diagram.screen, frame, placed.area)
+        or (succeeds and shows_state(@diagram, frame, element, states[element]))
+    }
+  }
 
   // Each symbol that fails is wholly covered, and no other byte of the frame changes.
   claim if succeeds { covers_just(@diagram, result, old frame, frame) }
@@ -116,6 +132,9 @@ pub fn Checker.check(self, edit frame: [u8], states: [State]) -> List<Alarm> fai
       every state: State { not shows_state(@diagram, frame, alarm.element, state) }
     }
   }
+
+  // `inspect` is about to refuse these states, and there's no telling which element each is for.
+  if frame.size == @screen.frame_size() and states.size != @sites.size { @cover_all(edit frame) }
 
   alarms = @inspect(frame, states)
   for index, alarm in alarms {
@@ -182,6 +201,23 @@ fn Checker.failure(self, element: Size, frame: [u8], state: State) -> Reason? {
   if wanted.mask.matches(frame, site.origin) { none } else { :wrong_pixels }
 }
 
+fn Checker.cover_all(self, edit frame: [u8]) {
+  proved require frame.size == @screen.frame_size()
+  claim covers_first(@diagram, @sites.size, old frame, frame)
+
+  for element, site in @sites {
+    invariant covers_first(@diagram, element, old frame, frame)
+
+    spec before = frame
+    @cover(edit frame, site)
+    prove every placed in @diagram.placements[..element] {
+      is_covered(@screen, frame, placed.area)
+    } by {
+      cover_is_kept(@screen, placed.area, site.area, before, frame)
+    }
+  }
+}
+
 fn Checker.cover(self, edit frame: [u8], site: Site) {
   proved require frame.size == @screen.frame_size(), @screen.area().contains(site.area)
   proved require site.origin == @screen.address(site.area.x, site.area.y)
@@ -216,6 +252,21 @@ spec fn covers_just(diagram: Diagram, alarms: [Alarm], before: [u8], after: [u8]
     and every at in 0..after.size {
       after[at] == before[at] or any alarm in alarms {
         is_in_area(diagram.screen, at, diagram.placements[alarm.element].area)
+      }
+    }
+}
+
+// The first `count` elements are covered in `after`, and every byte outside those is as it was.
+spec fn covers_first(diagram: Diagram, count: Int, before: [u8], after: [u8]) -> Bool {
+  require 0 <= count <= diagram.placements.size
+
+  after.size == before.size
+    and (every element in 0..count {
+      is_covered(diagram.screen, after, diagram.placements[element].area)
+    })
+    and every at in 0..after.size {
+      after[at] == before[at] or any element in 0..count {
+        is_in_area(diagram.screen, at, diagram.placements[element].area)
       }
     }
 }

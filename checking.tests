@@ -62,9 +62,9 @@ test "a frame or a list of states of the wrong size is refused" {
   (checker, drawn) = two_lamps()
   var frame = copy drawn
   expect checker.check(edit frame[1..], both_stop) fails :wrong_frame_size(612, 611)
+  expect frame == drawn
   expect checker.check(edit frame, [:no_data]) fails :wrong_state_count(2, 1)
   expect checker.check(edit frame, both_stop + both_stop) fails :wrong_state_count(2, 4)
-  expect frame == drawn
 }
 
 test "a layout can be empty, and an unused symbol can be larger than the screen" {

@@ -49,6 +49,7 @@ test "a frame or a list of states of the wrong size is refused" {
   var frame = List.filled(800, u8(0))
   expect painter.draw(edit frame[1..], [:no_data, :no_data]) fails :wrong_frame_size(800, 799)
   expect painter.draw(edit frame, [:no_data]) fails :wrong_state_count(2, 1)
+  expect frame.all(byte => byte == 0)
 }
 
 const gray = Color(128, 128, 128)

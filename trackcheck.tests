@@ -354,3 +354,64 @@ test "one wrong pixel fails a standard symbol exactly if the model calls it esse
     }
   }
 }
+
+fn all_covered(diagram: Diagram, elements: [Element], frame: [u8]) -> List<u8> {
+  var covered = copy frame
+  for element in elements {
+    model.cover(diagram.screen, edit covered, element, symbol_of(element, diagram.symbols))
+  }
+
+  covered
+}
+
+test "any wrong number of states covers every symbol, and changes no other byte" (
+  seed: u64,
+  format: Format,
+  padding: u8,
+) {
+  var rng = random.new(seed)
+  screen = Screen { width: 20 + rng.below(25), height: 18, format, padding }
+  symbols = acceptable_symbols(edit rng, format)
+  elements = random_layout(edit rng, screen, symbols)
+  diagram = Diagram(screen, symbols, elements, lenient)
+  count = if rng.chance(0.5) { rng.below(elements.size) } else { elements.size + 1 + rng.below(3) }
+
+  var frame = List.filled_by(screen.frame_size(), _ => u8(rng.below(256)))
+  covered = all_covered(diagram, elements, frame)
+  states = List.filled(count, some_states[0])
+  expect Checker(diagram).check(edit frame, states) fails :wrong_state_count(_, _)
+  expect frame == covered
+}
+
+const track_and_signal: List<Element> = [
+  Element { name: "T1", symbol: "track", x: 0, y: 32 },
+  Element { name: "S1", symbol: "signal_right", x: 0, y: 0 },
+]
+
+fn drawn_at_proceed() -> (Diagram, List<u8>) {
+  diagram = Diagram(Screen { width: 200, height: 100 }, standard_symbols(), track_and_signal)
+  var frame = diagram.screen.new_frame()
+  Painter(diagram).draw(edit frame, [:track(:clear), :signal(:proceed)])
+  (diagram, frame)
+}
+
+test "a refused check leaves no proceed on the screen" {
+  (diagram, drawn) = drawn_at_proceed()
+  count = each(0, 1, 3)
+  states: List<State> = [:track(:clear), :signal(:proceed), :no_data]
+  var frame = copy drawn, message = ""
+  _ = Checker(diagram).check(edit frame, states[..count]) catch e { message = "{e}" }
+  expect message == "the diagram needs 2 states, and got {count}"
+  expect frame == all_covered(diagram, track_and_signal, drawn)
+}
+
+test "with too few states, inspect fails too, and a frame of the wrong size is left alone" {
+  (diagram, drawn) = drawn_at_proceed()
+  checker = Checker(diagram)
+  expect checker.inspect(drawn, [:track(:clear)]) fails :wrong_state_count(2, 1)
+
+  var short = copy drawn[..79_999], long = drawn + [0]
+  expect checker.check(edit short, [:track(:clear)]) fails :wrong_frame_size(80_000, 79_999)
+  expect checker.check(edit long, [:track(:clear)]) fails :wrong_frame_size(80_000, 80_001)
+  expect short == drawn[..79_999] and long == drawn + [0]
+}
