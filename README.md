@@ -60,14 +60,14 @@ The checker makes its masks from the diagram, and uses nothing of the painter's,
     stet run demo/main.stet -- tmp/frames
     stet build bench/main.stet -o tmp/bench && tmp/bench
 
-The demo runs a junction through each kind of fault, prints the alarms, and saves the frames as PPM images. The benchmark packs a screen with symbols. These times are from one core with AVX2:
+The demo runs a junction through each kind of fault, prints the alarms, and saves the frames as PPM images. The benchmark packs a screen with symbols. These times are from one core:
 
 | Screen | Symbols | Setup | Draw | Check, all pass | Check and cover, all fail |
 |-|-|-|-|-|-|
-| 1920 × 1080 | 1,320 | 20 ms | 0.4 ms | 0.12 ms | 0.4 ms |
-| 3840 × 2160 | 5,360 | 25 ms | 4 ms | 2 ms | 4.5 ms |
+| 1920 × 1080 | 1,320 | 35 ms | 1 ms | 0.28 ms | 0.8 ms |
+| 3840 × 2160 | 5,360 | 40 ms | 6 ms | 1.2 ms | 4.5 ms |
 
-Setup compares every pair of elements, so its time grows with the square of their number. It also slides pictures of different sizes over each other, which can take seconds if they're hundreds of pixels across.
+Setup compares every pair of elements, so its time grows with the square of their number. It also slides pictures over each other, which can take seconds if their sizes differ by hundreds of pixels.
 
 ## What's proved
 These hold for every screen, symbol set, layout and frame. rules.stet says what they mean in pixels, and `stet prove --list-claims` lists the claims.

@@ -3,7 +3,6 @@
 part margins, proofs/likeness
 
 import ./colors { Color, Format }
-import ./geometry { Coordinate }
 import ./pictures { Picture, unknown_color, unknown_period }
 import ./signaling { State }
 import ./symbol_set { Face, Symbol }
@@ -37,9 +36,13 @@ TooAlike is Shown {
 pub fn Distinctness.check(self, format: Format, symbols: [Symbol]) fails TooAlike {
   claim succeeds == @is_met_by(format, symbols)
 
-  for symbol in symbols {
+  // Most of a symbol is blank, and reading that again for each comparison would make setup slow.
+  marks = symbols.map(symbol => @marks_by_face(symbol))
+  for index, symbol in symbols {
     // One symbol's stop mustn't look like another symbol's proceed, any more than like its own.
-    for other in symbols { @check_pair(format, symbol, other) }
+    for other_index, other in symbols {
+      @check_pair(format, symbol, marks[index], other, marks[other_index])
+    }
 
     @check_against_pattern(format, symbol)
   }
@@ -55,21 +58,28 @@ fn Distinctness.check_against_pattern(self, format: Format, symbol: Symbol) fail
   }
 }
 
-fn Distinctness.check_pair(self, format: Format, first: Symbol, second: Symbol) fails TooAlike {
+fn Distinctness.check_pair(
+  self,
+  format: Format,
+  first: Symbol,
+  first_marks: [List<Mark>],
+  second: Symbol,
+  second_marks: [List<Mark>],
+) fails TooAlike {
+  proved require @are_marks_of(first_marks, first), @are_marks_of(second_marks, second)
   claim succeeds == @separates(format, first, second)
 
-  for a in first.faces {
-    if second.faces.first_where(b => @confuses(format, a, b)) is some(b) {
-      fail :states(
-        SymbolState { symbol: first.name, state: a.state },
-        SymbolState { symbol: second.name, state: b.state },
-      )
+  for a_index, a in first.faces {
+    for b_index, b in second.faces {
+      if a.state == b.state { continue }
+      if @look_alike(format, a.picture, first_marks[a_index], b.picture, second_marks[b_index]) {
+        fail :states(
+          SymbolState { symbol: first.name, state: a.state },
+          SymbolState { symbol: second.name, state: b.state },
+        )
+      }
     }
   }
-}
-
-fn Distinctness.confuses(self, format: Format, a: Face, b: Face) -> Bool {
-  a.state != b.state and @look_alike(format, a.picture, b.picture)
 }
 
 // Only essential pixels count here. They're all that the checker reads, so a state that differed
@@ -190,7 +200,7 @@ spec fn Distinctness.unlike_pattern(
 spec fn Distinctness.separates(self, format: Format, first: Symbol, second: Symbol) -> Bool {
   every a in first.faces {
     every b in second.faces {
-      a.state == b.state or not @look_alike(format, a.picture, b.picture)
+      a.state == b.state or @differ_everywhere(format, a.picture, b.picture)
     }
   }
 }

@@ -13,14 +13,20 @@ const max_shift = 2
 type Offset = Int where -65_536 <= it <= 65_536
 
 // A pixel of a picture that isn't the background.
-data Mark { x: Coordinate, y: Coordinate, color: Color }
+data Mark { x: u16, y: u16, color: Color }
 
-fn Distinctness.look_alike(self, format: Format, a: Picture, b: Picture) -> Bool {
+fn Distinctness.look_alike(
+  self,
+  format: Format,
+  a: Picture,
+  a_marks: [Mark],
+  b: Picture,
+  b_marks: [Mark],
+) -> Bool {
+  proved require a_marks == @marks(a), b_marks == @marks(b)
   claim if a == b { result }
   claim result == not @differ_everywhere(format, a, b)
 
-  // Most of a symbol is blank, and reading that again in each place would make setup slow.
-  (a_marks, b_marks) = (@marks(a), @marks(b))
   prove if a == b { @differences_at(format, a, a_marks, b, b_marks, 0, 0) == 0 }
 
   (columns, rows) = (a.width - b.width, a.height - b.height)
@@ -67,6 +73,12 @@ fn Distinctness.look_alike_at(
   true
 }
 
+fn Distinctness.marks_by_face(self, symbol: Symbol) -> List<List<Mark>> {
+  claim @are_marks_of(result, symbol)
+
+  symbol.faces.map(face => @marks(face.picture))
+}
+
 fn Distinctness.marks(self, picture: Picture) -> List<Mark> {
   // Each pixel that isn't the background is there, just once.
   claim result.size == picture.pixels.count(color => color != @background)
@@ -81,7 +93,7 @@ fn Distinctness.marks(self, picture: Picture) -> List<Mark> {
   var marks = List<Mark>()
   for at, color in picture.pixels {
     if color == @background { continue }
-    marks.push(Mark { x: at % picture.width, y: at / picture.width, color })
+    marks.push(Mark { x: u16(at % picture.width), y: u16(at / picture.width), color })
   }
 
   marks
@@ -93,6 +105,11 @@ fn Distinctness.color_at(self, picture: Picture, x: Int, y: Int) -> Color {
 }
 
 spec fn Mark.place_in(self, picture: Picture) -> Int { @y * picture.width + @x }
+
+spec fn Distinctness.are_marks_of(self, marks: [List<Mark>], symbol: Symbol) -> Bool {
+  marks.size == symbol.faces.size
+    and every index, face in symbol.faces { marks[index] == @marks(face.picture) }
+}
 
 // Enough pixels clearly differ wherever one picture lies within the other, or up to 2 pixels from
 // there.

@@ -41,4 +41,20 @@ pub proof fn differing_pixel_exists(
   spec a_marks = rule.marks(a.picture)
   spec b_marks = rule.marks(b.picture)
   prove rule.differences_at(format, a.picture, a_marks, b.picture, b_marks, 0, 0) >= 1
+
+  // So one of the marks is such a pixel.
+  spec on_a = a_marks.first_where(
+    mark => rule.tells_apart(format, mark.color, rule.color_at(b.picture, mark.x, mark.y))
+  )
+  spec off_a = b_marks.first_where(mark => {
+    rule.color_at(a.picture, mark.x, mark.y) == rule.background
+      and rule.tells_apart(format, mark.color, rule.background)
+  })
+
+  prove on_a is not none or off_a is not none
+  if (on_a else off_a) is some(mark) {
+    prove mark.x < symbol.width and mark.y < symbol.height
+    prove format.encode(a.picture.at(mark.x, mark.y)) != format.encode(b.picture.at(mark.x, mark.y))
+    prove symbol.is_essential(format, mark.x, mark.y)
+  }
 }
