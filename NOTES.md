@@ -1,10 +1,7 @@
 # Notes
 
 ## Open questions
-- **How alike is "too much alike"?** The spec gives no measure. Two pictures are distinct here if at least 16 pixels differ by at least 64 of 255 in red, green or blue, as the screen's format shows them. A caller can set both numbers. This is no model of eyesight, so a real installation should choose its own. For example, two 99 × 99 pictures are accepted if only 16 dark blue pixels tell them apart.
-- **Should a small white lamp be accepted?** A 5 × 5 one on black is refused as too like the unknown pattern, since about half of its essential pixels lie under white squares. The checker needs only one essential pixel to differ, so that rule could be relaxed.
-- **Should a stray copy of a symbol raise an alarm?** The spec says that changes outside the essential pixels never do. So a misplaced symbol is caught and covered where it belongs, and whatever landed elsewhere stays on the screen, unless it spoils another symbol. For the same reason, a standard switch that's drawn where a track or a bend belongs passes for it, if its line runs the same way with the same occupancy. Checking each symbol's whole rectangle would catch that.
-- **Should there be a smallest symbol?** The cover of one that's 4 × 4 or less is plain magenta, and not a checkerboard. Setup could refuse those.
+None.
 
 ## Rules that must always hold
 1. A symbol passes only if every one of its essential pixels shows its current state.

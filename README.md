@@ -54,7 +54,12 @@ The checker makes its masks from the diagram, and uses nothing of the painter's,
 | `signal_right`, `signal_left` | 48 × 16 | |
 
 ## Limits
+- Two pictures are distinct if at least 16 pixels differ by at least 64 of 255 in red, green or blue, as the screen's format shows them. That's no model of eyesight: 16 dark blue pixels are enough to separate two 99 × 99 pictures. An installation may choose its own numbers in `Distinctness`.
 - Two states have to stay distinct when one is shifted by up to 2 pixels each way. Longer shifts aren't compared, so a symbol can show its state by position: an 8 × 8 lamp that moves 3 pixels is accepted.
+- A small white lamp, such as a 5 × 5 one on black, is refused as too like the unknown pattern, since about half of it lies under white squares.
+- Only essential pixels are checked, so a stray copy of a symbol raises no alarm, unless it spoils another symbol. A misplaced symbol is covered where it belongs, and whatever landed elsewhere stays on the screen.
+- For the same reason, a standard switch may pass for the track or bend that belongs there, if its line runs the same way with the same occupancy. Nor does the checker notice if your own renderer or an overlay changes the background.
+- There's no smallest symbol, so the cover of one that's 4 × 4 or less is plain magenta.
 
 ## Demo and speed
     stet run demo/main.stet -- tmp/frames
