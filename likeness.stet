@@ -3,6 +3,7 @@
 part margins, proofs/likeness
 
 import ./colors { Color, Format }
+import ./geometry { Rect }
 import ./pictures { Picture, unknown_color, unknown_period }
 import ./signaling { State }
 import ./symbol_set { Face, Symbol }

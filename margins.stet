@@ -101,6 +101,9 @@ fn Distinctness.marks(self, picture: Picture) -> List<Mark> {
 
 // Beyond a picture's edges there's only the background.
 fn Distinctness.color_at(self, picture: Picture, x: Int, y: Int) -> Color {
+  spec is_inside = Rect(0, 0, picture.width, picture.height).has(x, y)
+  claim result == if is_inside { picture.pixels[y * picture.width + x] } else { @background }
+
   if 0 <= x < picture.width and 0 <= y < picture.height { picture.at(x, y) } else { @background }
 }
 
