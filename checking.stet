@@ -226,8 +226,10 @@ fn Checker.cover(self, edit frame: [u8], site: Site) {
 
   (stride, row_size) = (@screen.stride(), site.area.width * @screen.format.pixel_bytes)
   for y in 0..site.area.height {
-    // The rows above are covered, and nothing outside the symbol has been touched.
+    // The rows above are covered.
     invariant are_rows_covered(y, @screen, frame, site.area)
+
+    // Nothing outside the symbol has been touched.
     invariant differ_only_in(site.area, @screen, old frame, frame)
 
     // The row is inside the frame. Without this step, the prover doesn't always find that.
