@@ -6,11 +6,12 @@ import ./layout { Element }
 import ./pictures { Picture }
 import ./screens { Screen }
 import ./signaling { Aspect }
-import ./symbol_set { Face, Symbol }
+import ./symbol_set { Face, Font, Glyph, Symbol }
 
 pub const black = Color(0, 0, 0)
 pub const red = Color(255, 0, 0)
 pub const green = Color(0, 255, 0)
+pub const blue = Color(0, 0, 255)
 
 // An 8 by 8 face that's black, apart from its first `count` pixels.
 pub fn lit(aspect: Aspect, count: Int, color: Color = red) -> Face {
@@ -29,6 +30,15 @@ pub fn lamp() -> Symbol {
 
 pub fn lamp_at(x: Coordinate, y: Coordinate) -> Element {
   Element { name: "{x},{y}", symbol: "lamp", x, y }
+}
+
+// A 10 by 10 picture with a 6 by 6 square in its middle.
+pub fn square(color: Color) -> Picture {
+  Picture(10, 10, (x, y) => if 2 <= x < 8 and 2 <= y < 8 { color } else { black })
+}
+
+pub fn square_glyph(character: Char, color: Color) -> Glyph {
+  Glyph { character, picture: square(color) }
 }
 
 // A frame as text, with a letter for each pixel.

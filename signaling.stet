@@ -9,4 +9,16 @@ pub type Aspect = stop | caution | preliminary_caution | proceed
 
 // `no_data` is for an element that hasn't reported. It's shown by the unknown pattern, like any
 // state that the element's symbol has no picture for.
-pub type State = track(Occupancy) | switch(Position, Occupancy) | signal(Aspect) | no_data
+pub type State =
+  | track(Occupancy)
+  | switch(Position, Occupancy)
+  | signal(Aspect)
+  | no_data
+  // A field's state. The empty text means that there's no train.
+  | text(Text)
+  // These two are what a font's pictures stand for. They're the states of a cell, not of an
+  // element.
+  | character(Char)
+  | unused
+
+pub fn State.is_for_fields(self) -> Bool { self is :text(_) | :character(_) | :unused }

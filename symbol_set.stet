@@ -1,5 +1,7 @@
 // Symbols, which have a picture for each state that they can show.
 
+part fonts
+
 import ./colors { Format }
 import ./geometry { Extent }
 import ./pictures { Picture }
@@ -12,6 +14,8 @@ pub type Symbol {
   pub readonly width: Extent,
   pub readonly height: Extent,
   pub readonly faces: List<Face>,
+  // Whether it's a font's, and so is drawn in each cell of a field.
+  pub readonly is_font: Bool,
 }
   claim @faces.size >= 2
   claim every face in @faces {
@@ -20,7 +24,11 @@ pub type Symbol {
   claim has_one_face_per_state(@faces)
 
 // Each case starts with the symbol's name.
-pub type SymbolError = too_few_states(Text) | repeated_state(Text, State) | mixed_sizes(Text)
+pub type SymbolError =
+  | too_few_states(Text)
+  | repeated_state(Text, State)
+  | mixed_sizes(Text)
+  | shows_text(Text)
 
 SymbolError is Shown {
   fn text(self) -> Text {
@@ -28,17 +36,24 @@ SymbolError is Shown {
       :too_few_states(name) => "symbol {name} needs at least two states"
       :repeated_state(name, state) => "symbol {name} has two pictures for {state}"
       :mixed_sizes(name) => "the pictures of symbol {name} aren't all the same size"
+      :shows_text(name) => "symbol {name} has a picture for text, which only a field can show"
     }
   }
 }
 
 pub fn Symbol.new(name: Str, take faces: List<Face>) -> Symbol fails SymbolError {
   claim succeeds
-    == (old faces.size >= 2 and have_one_size(old faces) and has_one_face_per_state(old faces))
-  claim if succeeds { result.name == name and result.faces == old faces }
+    == (old faces.size >= 2
+      and have_one_size(old faces)
+      and has_one_face_per_state(old faces)
+      and every face in old faces { not face.state.is_for_fields() })
+  claim if succeeds {
+    result.name == name and result.faces == old faces and not result.is_font
+  }
 
   // With only one state, no pixel would be essential, and the symbol could never fail.
   if faces.size < 2 { fail :too_few_states(name) }
+  if faces.any(face => face.state.is_for_fields()) { fail :shows_text(name) }
 
   (width, height) = (faces[0].picture.width, faces[0].picture.height)
   if faces.any(face => face.picture.width != width or face.picture.height != height) {
@@ -51,7 +66,7 @@ pub fn Symbol.new(name: Str, take faces: List<Face>) -> Symbol fails SymbolError
     }
   }
 
-  Symbol { name, width, height, faces }
+  Symbol { name, width, height, faces, is_font: false }
 }
 
 // Returns a copy under a new name, with left and right swapped.

@@ -34,6 +34,9 @@ pub type Picture = pictures.Picture
 pub type Face = symbol_set.Face
 pub type Symbol = symbol_set.Symbol
 pub type SymbolError = symbol_set.SymbolError
+pub type Glyph = symbol_set.Glyph
+pub type Font = symbol_set.Font
+pub type FontError = symbol_set.FontError
 
 pub type Distinctness = likeness.Distinctness
 pub type PixelCount = likeness.PixelCount
