@@ -4,7 +4,7 @@ import ./geometry { Coordinate, Rect }
 import ./likeness { Distinctness, TooAlike }
 import ./screens { Screen }
 import ./signaling { State }
-import ./symbol_set { Symbol }
+import ./symbol_set { Font, Symbol }
 
 // A track, a switch or a signal. x and y are the top left corner of its symbol.
 pub data Element { name: Text, symbol: Text, x: Coordinate, y: Coordinate }
@@ -15,6 +15,7 @@ pub data Placement { name: Text, symbol_index: Size, area: Rect }
 // Painters and checkers are made only from a Diagram, so there's no way around these rules.
 pub type Diagram {
   pub readonly screen: Screen,
+  // The symbols that were given, and then each font's.
   pub readonly symbols: List<Symbol>,
   pub readonly placements: List<Placement>,
   pub readonly distinctness: Distinctness,
@@ -25,6 +26,7 @@ pub type Diagram {
 
 pub type LayoutError =
   | repeated_symbol(Text)
+  | repeated_font(Text)
   | missing_symbol(Element)
   | off_screen(Text)
   | overlap(Text, Text)
@@ -33,6 +35,7 @@ LayoutError is Shown {
   fn text(self) -> Text {
     match self {
       :repeated_symbol(name) => "two symbols are named {name}"
+      :repeated_font(name) => "font {name} shares its name with another font or a symbol"
       :missing_symbol(element) => "{element.name} needs symbol {element.symbol}, which is missing"
       :off_screen(name) => "{name} isn't wholly on the screen"
       :overlap(first, second) => "{first} and {second} overlap"
@@ -46,15 +49,18 @@ pub fn Diagram.new(
   take symbols: List<Symbol>,
   elements: [Element],
   distinctness: Distinctness = Distinctness {},
+  fonts: [Font] = [],
 ) -> Diagram fails LayoutError | TooAlike {
+  spec whole_set = old symbols + fonts.map(font => font.symbol)
+
   claim never panics
   claim succeeds
-    == (have_unique_names(old symbols)
-      and distinctness.is_met_by(screen.format, old symbols)
-      and can_place(elements, screen, old symbols))
+    == (have_unique_names(whole_set)
+      and distinctness.is_met_by(screen.format, whole_set)
+      and can_place(elements, screen, whole_set))
   claim if succeeds {
     result.screen == screen
-      and result.symbols == old symbols
+      and result.symbols == whole_set
       and result.distinctness == distinctness
       and result.placements.size == elements.size
       and every index, placed in result.placements {
@@ -62,8 +68,10 @@ pub fn Diagram.new(
       }
   }
 
+  symbols.append(fonts.map(font => font.symbol))
   for index, symbol in symbols {
     if symbols[..index].any(earlier => earlier.name == symbol.name) {
+      if symbol.is_font { fail LayoutError.repeated_font(symbol.name) }
       fail LayoutError.repeated_symbol(symbol.name)
     }
   }

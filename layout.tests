@@ -1,4 +1,4 @@
-import ./samples { lamp, lamp_at, lit }
+import ./samples { lamp, lamp_at, lit, squares }
 
 const screen = Screen { width: 24, height: 24 }
 
@@ -36,9 +36,16 @@ test "a set with lookalike states is refused, even if the layout doesn't use the
   expect Diagram(screen, symbols, [lamp_at(0, 0)], Distinctness { min_pixels: 2 }) succeeds
 }
 
+test "a font can't share its name with another font or a symbol" {
+  name = each("lamp", "squares")
+  fonts = [squares(), squares(name)]
+  expect Diagram(screen, [lamp()], [], fonts: fonts) fails LayoutError.repeated_font(_)
+}
+
 fn layout_message(error: LayoutError) -> Text { "{error}" }
 
 test layout_message {
+  :repeated_font("f")            => "font f shares its name with another font or a symbol"
   :repeated_symbol("lamp")       => "two symbols are named lamp"
   :missing_symbol(lamp_at(1, 2)) => "1,2 needs symbol lamp, which is missing"
   :off_screen("S1")              => "S1 isn't wholly on the screen"

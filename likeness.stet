@@ -20,16 +20,24 @@ pub data Distinctness {
   background: Color = Color { red: 0, green: 0, blue: 0 },
 }
 
+// `symbol` names a font if the state is a character or `unused`.
 pub data SymbolState { symbol: Text, state: State }
+
+fn SymbolState.description(self) -> Text {
+  match @state {
+    :character(character) => "\"{character}\" of font {@symbol}"
+    :unused => "the unused picture of font {@symbol}"
+    else => "{@state} of symbol {@symbol}"
+  }
+}
 
 pub type TooAlike = states(SymbolState, SymbolState) | unknown_pattern(SymbolState)
 
 TooAlike is Shown {
   fn text(self) -> Text {
     match self {
-      :states(a, b) =>
-        "{a.state} of symbol {a.symbol} looks too like {b.state} of symbol {b.symbol}"
-      :unknown_pattern(a) => "{a.state} of symbol {a.symbol} looks too like the unknown pattern"
+      :states(a, b) => "{a.description()} looks too like {b.description()}"
+      :unknown_pattern(a) => "{a.description()} looks too like the unknown pattern"
     }
   }
 }

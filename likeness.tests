@@ -1,6 +1,9 @@
 import ./geometry { Rect }
-import ./samples { black, green, lit, red, solid }
+import ./layout { Diagram }
+import ./samples { black, blue, green, lit, red, solid, square, square_glyph, squares }
+import ./screens { Screen }
 import ./signaling { Aspect }
+import ./symbol_set { Font, Glyph }
 
 fn check_faces(faces: [Face], format: Format = :xrgb8888, rule: Distinctness = Distinctness {}) {
   rule.check(format, [Symbol("a", faces)])
@@ -127,4 +130,52 @@ test "a picture can be compared past either end of the longest one that there ca
   long = Symbol("long", [solid(:stop, red, width, height), solid(:proceed, green, width, height)])
   dot = Symbol("dot", [solid(:stop, red, 1, 1), solid(:proceed, green, 1, 1)])
   expect Distinctness { min_pixels: 1 }.check(:xrgb8888, [long, dot]) succeeds
+}
+
+// What setup says of these, when no element uses them.
+fn verdict(fonts: [Font], symbols: [Symbol] = []) -> Text {
+  _ = Diagram(Screen { width: 200, height: 100 }, symbols, [], fonts: fonts) catch e {
+    return "{e}"
+  }
+
+  "accepted"
+}
+
+// It's the picture of "0", with the first `count` pixels of its square made green.
+fn font_with_b(count: Int) -> Font {
+  var picture = square(red)
+  for at in 0..count { picture.pixels[(2 + at / 6) * 10 + 2 + at % 6] = green }
+  glyphs = [square_glyph('0', red), square_glyph('É', green), Glyph { character: 'B', picture }]
+  Font("mine", glyphs, square(blue))
+}
+
+test "two characters have to differ in 16 pixels" {
+  expect verdict([font_with_b(15)]) == `"0" of font mine looks too like "B" of font mine`
+  expect verdict([font_with_b(16)]) == "accepted"
+}
+
+test "a character can't look like an unused cell" {
+  expect verdict([squares("f", zero: blue)])
+    == `"0" of font f looks too like the unused picture of font f`
+}
+
+test "two fonts may share a picture only if it's for the same character" {
+  expect verdict([squares("a"), squares("b")]) == "accepted"
+  expect verdict([squares("a"), squares("b", green, red)])
+    == `"0" of font a looks too like "É" of font b`
+}
+
+test "a character can't look like a symbol's state" {
+  lamp = Symbol("lamp", [solid(:stop, red, 6, 6), solid(:caution, Color(255, 255, 0), 6, 6)])
+  expect verdict([], [lamp]) == "accepted"
+  expect verdict([squares("f")], [lamp])
+    == `signal(stop) of symbol lamp looks too like "0" of font f`
+}
+
+test "neither a character nor an unused cell can look like the unknown pattern" {
+  checkered = Picture(10, 10, (x, y) => unknown_color(x + 1, y + 3))
+  expect verdict([Font("f", [Glyph { character: '#', picture: checkered }], square(blue))])
+    == `"#" of font f looks too like the unknown pattern`
+  expect verdict([Font("f", [square_glyph('0', red)], checkered)])
+    == "the unused picture of font f looks too like the unknown pattern"
 }

@@ -41,6 +41,10 @@ pub fn square_glyph(character: Char, color: Color) -> Glyph {
   Glyph { character, picture: square(color) }
 }
 
+pub fn squares(name: Str = "squares", zero: Color = red, accented: Color = green) -> Font {
+  Font(name, [square_glyph('0', zero), square_glyph('É', accented)], square(blue))
+}
+
 // A frame as text, with a letter for each pixel.
 pub fn sketch(screen: Screen, frame: [u8]) -> Text {
   rows = List.filled_by(screen.height, y => {
