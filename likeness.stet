@@ -95,22 +95,49 @@ fn Distinctness.check_pair(
 // from the pattern only elsewhere would pass while it was covered.
 fn Distinctness.looks_unknown(self, format: Format, symbol: Symbol, picture: Picture) -> Bool {
   require picture.width == symbol.width, picture.height == symbol.height
-  claim result == (@unlike_unknown(format, symbol, picture, symbol.height) < @min_pixels)
+  claim result == any cell in 0..if symbol.is_font { 8 } else { 1 } {
+    @unlike_unknown(format, symbol, picture, cell * symbol.width % 8, symbol.height) < @min_pixels
+  }
+
   claim result or differs_from_unknown(format, symbol, picture)
+
+  // A field has one cover, so its cells get different parts of the pattern, until that repeats.
+  cells = if symbol.is_font { unknown_period } else { 1 }
+  for cell in 0..cells {
+    if @looks_like_cover(format, symbol, picture, cell * symbol.width % unknown_period) {
+      return true
+    }
+  }
+
+  false
+}
+
+// `left` is the column of the pattern at which the picture starts.
+fn Distinctness.looks_like_cover(
+  self,
+  format: Format,
+  symbol: Symbol,
+  picture: Picture,
+  left: Int,
+) -> Bool {
+  require picture.width == symbol.width, picture.height == symbol.height, 0 <= left < unknown_period
+  claim result == (@unlike_unknown(format, symbol, picture, left, symbol.height) < @min_pixels)
+  claim if left == 0 { result or differs_from_unknown(format, symbol, picture) }
 
   var differing = 0
   for y in 0..symbol.height {
-    invariant differing == @unlike_unknown(format, symbol, picture, y) and differing < @min_pixels
+    invariant differing == @unlike_unknown(format, symbol, picture, left, y)
+      and differing < @min_pixels
 
     for x in 0..symbol.width {
       invariant differing
-        == @unlike_unknown(format, symbol, picture, y)
-          + @unlike_unknown_in_row(format, symbol, picture, y, x)
+        == @unlike_unknown(format, symbol, picture, left, y)
+          + @unlike_unknown_in_row(format, symbol, picture, left, y, x)
       invariant differing < @min_pixels
 
       if not symbol.is_essential(format, x, y) { continue }
-      differing += Int(@tells_apart(format, picture.at(x, y), unknown_color(x, y)))
-      proof count_only_grows(self, format, symbol, picture, x + 1, y)
+      differing += Int(@tells_apart(format, picture.at(x, y), unknown_color(left + x, y)))
+      proof count_only_grows(self, format, symbol, picture, left, x + 1, y)
       if differing >= @min_pixels { return false }
     }
   }
@@ -220,9 +247,13 @@ spec fn Distinctness.unlike_unknown(
   format: Format,
   symbol: Symbol,
   picture: Picture,
+  left: Int,
   count: Int,
 ) -> Int {
-  range_list(0, count).sum(y => @unlike_unknown_in_row(format, symbol, picture, y, symbol.width))
+  require 0 <= left < unknown_period
+
+  range_list(0, count)
+    .sum(y => @unlike_unknown_in_row(format, symbol, picture, left, y, symbol.width))
 }
 
 // The same, for the first `count` pixels of one row.
@@ -231,14 +262,17 @@ spec fn Distinctness.unlike_unknown_in_row(
   format: Format,
   symbol: Symbol,
   picture: Picture,
+  left: Int,
   y: Int,
   count: Int,
 ) -> Int {
+  require 0 <= left < unknown_period
+
   range_list(0, count).count(x => {
     0 <= x < min(symbol.width, picture.width)
       and 0 <= y < min(symbol.height, picture.height)
       and symbol.is_essential(format, x, y)
-      and @tells_apart(format, picture.at(x, y), unknown_color(x, y))
+      and @tells_apart(format, picture.at(x, y), unknown_color(left + x, y))
   })
 }
 

@@ -1,4 +1,4 @@
-import ./geometry { Rect }
+import ./geometry { Extent, Rect }
 import ./layout { Diagram }
 import ./samples { black, blue, green, lit, red, solid, square, square_glyph, squares }
 import ./screens { Screen }
@@ -178,4 +178,24 @@ test "neither a character nor an unused cell can look like the unknown pattern" 
     == `"#" of font f looks too like the unknown pattern`
   expect verdict([Font("f", [square_glyph('0', red)], checkered)])
     == "the unused picture of font f looks too like the unknown pattern"
+}
+
+// Only the top half is essential, and in "#" it's the unknown pattern from column `left` on.
+fn half_checkered_font(width: Extent, left: Int) -> Font {
+  picture = Picture(width, 8, (x, y) => if y < 4 { unknown_color(left + x, y) } else { black })
+  Font("f", [Glyph { character: '#', picture }], Picture(width, 8, (_, _) => black))
+}
+
+test "no cell of a field's cover can pass for a character" {
+  (width, left) = each((16, 0), (20, 4), (18, 6), (17, 7))
+  expect verdict([half_checkered_font(width, left)])
+    == `"#" of font f looks too like the unknown pattern`
+}
+
+test "essential pixels aren't compared with a part of the pattern that can't cover them" {
+  expect verdict([half_checkered_font(16, 4)]) == "accepted"
+
+  faces = half_checkered_font(20, 4).symbol.faces
+  stop = Face { ..faces[0], state: :signal(:stop) }
+  expect check_faces([stop, Face { ..faces[1], state: :signal(:proceed) }]) succeeds
 }

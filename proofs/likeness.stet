@@ -2,23 +2,24 @@
 
 part of likeness
 
-// So `looks_unknown` can stop as soon as it has counted enough.
+// So `looks_like_cover` can stop as soon as it has counted enough.
 proof fn count_only_grows(
   rule: Distinctness,
   format: Format,
   symbol: Symbol,
   picture: Picture,
+  left: Int,
   x: Int,
   y: Int,
 ) {
-  require 0 <= x <= symbol.width, 0 <= y < symbol.height
-  claim rule.unlike_unknown(format, symbol, picture, y)
-      + rule.unlike_unknown_in_row(format, symbol, picture, y, x)
-    <= rule.unlike_unknown(format, symbol, picture, symbol.height)
+  require 0 <= left < unknown_period, 0 <= x <= symbol.width, 0 <= y < symbol.height
+  claim rule.unlike_unknown(format, symbol, picture, left, y)
+      + rule.unlike_unknown_in_row(format, symbol, picture, left, y, x)
+    <= rule.unlike_unknown(format, symbol, picture, left, symbol.height)
 
   range_list_join(0, y + 1, symbol.height)
-  prove rule.unlike_unknown_in_row(format, symbol, picture, y, x)
-    <= rule.unlike_unknown_in_row(format, symbol, picture, y, symbol.width)
+  prove rule.unlike_unknown_in_row(format, symbol, picture, left, y, x)
+    <= rule.unlike_unknown_in_row(format, symbol, picture, left, y, symbol.width)
 }
 
 // In a set that was accepted, any two states of a symbol differ in an essential pixel.
