@@ -9,6 +9,7 @@ import ./checking
 import ./colors
 import ./geometry
 import ./layout
+import ./lettering
 import ./likeness
 import ./painting
 import ./pictures
@@ -60,3 +61,6 @@ pub type Fault = simulator.Fault
 
 // Tracks, diagonals, bends, switches and four-aspect signals, facing each way.
 pub fn standard_symbols() -> List<Symbol> { standard.symbols() }
+
+// The font "standard": 0 to 9 and A to Z, white on black, in cells of 16 by 24 pixels.
+pub fn standard_font() -> Font { lettering.font() }
