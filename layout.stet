@@ -1,16 +1,31 @@
 // Setup: places a symbol set on a screen, and refuses what couldn't be checked safely.
 
-import ./geometry { Coordinate, Rect }
+import ./geometry { Coordinate, Extent, Rect }
 import ./likeness { Distinctness, TooAlike }
 import ./screens { Screen }
 import ./signaling { State }
 import ./symbol_set { Font, Symbol }
 
-// A track, a switch or a signal. x and y are the top left corner of its symbol.
-pub data Element { name: Text, symbol: Text, x: Coordinate, y: Coordinate }
+const max_cells = 32
 
-// An element whose symbol has been found in the set.
-pub data Placement { name: Text, symbol_index: Size, area: Rect }
+pub type CellCount = Int where 1 <= it <= max_cells
+
+// A track, a switch, a signal or a text field. x and y are its top left corner. Only a field has
+// `cells`, and its `symbol` names a font.
+pub data Element { name: Text, symbol: Text, x: Coordinate, y: Coordinate, cells: Int? = none }
+
+// A row of cells that shows a text. Setup refuses one that doesn't have 1 to 32 cells.
+pub fn Element.field(name: Str, font: Str, x: Coordinate, y: Coordinate, cells: Int) -> Element {
+  Element { name, symbol: font, x, y, cells }
+}
+
+// A field can only use a font, and nothing else can use one.
+fn Element.asks_for(self, symbol: Symbol) -> Bool {
+  symbol.name == @symbol and symbol.is_font == (@cells is not none)
+}
+
+// An element whose symbol or font has been found in the set.
+pub data Placement { name: Text, symbol_index: Size, area: Rect, cells: CellCount? = none }
 
 // Painters and checkers are made only from a Diagram, so there's no way around these rules.
 pub type Diagram {
@@ -28,6 +43,8 @@ pub type LayoutError =
   | repeated_symbol(Text)
   | repeated_font(Text)
   | missing_symbol(Element)
+  | missing_font(Element)
+  | wrong_cell_count(Text)
   | off_screen(Text)
   | overlap(Text, Text)
 
@@ -37,6 +54,8 @@ LayoutError is Shown {
       :repeated_symbol(name) => "two symbols are named {name}"
       :repeated_font(name) => "font {name} shares its name with another font or a symbol"
       :missing_symbol(element) => "{element.name} needs symbol {element.symbol}, which is missing"
+      :missing_font(field) => "{field.name} needs font {field.symbol}, which is missing"
+      :wrong_cell_count(name) => "{name} needs 1 to {max_cells} cells"
       :off_screen(name) => "{name} isn't wholly on the screen"
       :overlap(first, second) => "{first} and {second} overlap"
     }
@@ -95,20 +114,46 @@ fn place(elements: [Element], screen: Screen, symbols: [Symbol]) -> List<Placeme
 
   var placements = List<Placement>()
   for element in elements {
-    symbol_index =
-      symbols.find_where(symbol => symbol.name == element.symbol) else fail :missing_symbol(element)
-    area = Rect(element.x, element.y, symbols[symbol_index].width, symbols[symbol_index].height)
-    if not screen.area().contains(area) { fail :off_screen(element.name) }
+    placed = place_alone(element, screen, symbols)
 
     // Covering one of two overlapping symbols would spoil the other after it had passed.
-    if placements.first_where(earlier => earlier.area.overlaps(area)) is some(earlier) {
+    if placements.first_where(earlier => earlier.area.overlaps(placed.area)) is some(earlier) {
       fail :overlap(earlier.name, element.name)
     }
 
-    placements.push(Placement { name: element.name, symbol_index, area })
+    placements.push(placed)
   }
 
   placements
+}
+
+fn place_alone(element: Element, screen: Screen, symbols: [Symbol]) -> Placement fails LayoutError {
+  claim succeeds == (area_of(element, symbols) is some(wanted) and screen.area().contains(wanted))
+  claim if succeeds {
+    area_of(element, symbols) == result.area
+      and result.stands_for(element, symbols)
+      and result.fits(symbols)
+  }
+
+  symbol_index = symbols.find_where(symbol => element.asks_for(symbol)) else {
+    if element.cells is none { fail :missing_symbol(element) }
+    fail :missing_font(element)
+  }
+
+  symbol = symbols[symbol_index]
+  count = CellCount.of(element.cells else 1) else fail :wrong_cell_count(element.name)
+
+  // A field can be wider than any screen.
+  width = Extent.of(count * symbol.width) else fail :off_screen(element.name)
+  area = Rect(element.x, element.y, width, symbol.height)
+  if not screen.area().contains(area) { fail :off_screen(element.name) }
+
+  Placement {
+    name: element.name,
+    symbol_index,
+    area,
+    cells: if symbol.is_font { count } else { none },
+  }
 }
 
 // Each case holds the number that the diagram needs, and then the one that was given.
@@ -132,15 +177,21 @@ pub fn check_sizes(screen: Screen, element_count: Size, frame: [u8], states: [St
   if states.size != element_count { fail :wrong_state_count(element_count, states.size) }
 }
 
-// Each area has its symbol's size, is wholly on the screen, and overlaps no other.
+// Each area fits its symbol, is wholly on the screen, and overlaps no other.
 spec fn are_sound(placements: [Placement], screen: Screen, symbols: [Symbol]) -> Bool {
   every index, placed in placements {
-    placed.symbol_index < symbols.size
-      and placed.area.width == symbols[placed.symbol_index].width
-      and placed.area.height == symbols[placed.symbol_index].height
+    placed.fits(symbols)
       and screen.area().contains(placed.area)
       and every earlier in 0..index { not placements[earlier].area.overlaps(placed.area) }
   }
+}
+
+// It has its symbol's size, or if that's a font's, the size of its cells side by side.
+spec fn Placement.fits(self, symbols: [Symbol]) -> Bool {
+  @symbol_index < symbols.size
+    and symbols[@symbol_index].is_font == (@cells is not none)
+    and @area.width == (@cells else 1) * symbols[@symbol_index].width
+    and @area.height == symbols[@symbol_index].height
 }
 
 spec fn have_unique_names(symbols: [Symbol]) -> Bool {
@@ -149,11 +200,12 @@ spec fn have_unique_names(symbols: [Symbol]) -> Bool {
   }
 }
 
-// It has the element's name and position, and the symbol that the element asks for.
+// It has the element's name, position and cells, and the symbol that the element asks for.
 spec fn Placement.stands_for(self, element: Element, symbols: [Symbol]) -> Bool {
   @name == element.name
     and @area.x == element.x
     and @area.y == element.y
+    and @cells == element.cells
     and @symbol_index < symbols.size
     and symbols[@symbol_index].name == element.symbol
 }
@@ -170,6 +222,9 @@ spec fn can_place(elements: [Element], screen: Screen, symbols: [Symbol]) -> Boo
 }
 
 spec fn area_of(element: Element, symbols: [Symbol]) -> Rect? {
-  index = try symbols.find_where(symbol => symbol.name == element.symbol)
-  Rect(element.x, element.y, symbols[index].width, symbols[index].height)
+  index = try symbols.find_where(symbol => element.asks_for(symbol))
+  count = element.cells else 1
+  width = count * symbols[index].width
+  if not (1 <= count <= 32) or width > 65_535 { return none }
+  Rect(element.x, element.y, width, symbols[index].height)
 }

@@ -1,4 +1,6 @@
-import ./samples { lamp, lamp_at, lit, squares }
+import ./pictures { Picture }
+import ./samples { field_at, green, lamp, lamp_at, lit, red, squares }
+import ./symbol_set { Glyph }
 
 const screen = Screen { width: 24, height: 24 }
 
@@ -42,14 +44,64 @@ test "a font can't share its name with another font or a symbol" {
   expect Diagram(screen, [lamp()], [], fonts: fonts) fails LayoutError.repeated_font(_)
 }
 
+test "a field has 1 to 32 cells, side by side" {
+  wide = Screen { width: 400, height: 12 }
+  cells = each(1, 3, 32)
+  expect Diagram(wide, [], [field_at(5, 2, cells)], fonts: [squares()]).placements[0].area
+    == Rect(5, 2, 10 * cells, 10)
+
+  wrong = each(0, 33, -1, Int.max_value())
+  expect Diagram(wide, [], [field_at(5, 2, wrong)], fonts: [
+    squares(),
+  ]) fails LayoutError.wrong_cell_count("field")
+}
+
+test "every cell of a field has to be on the screen, and clear of other elements" {
+  fonts = [squares()]
+  expect Diagram(screen, [], [field_at(4, 4, 2), field_at(4, 14, 2)], fonts: fonts) succeeds
+  expect Diagram(screen, [], [field_at(5, 4, 2)], fonts: fonts) fails LayoutError.off_screen(
+    "field"
+  )
+  expect Diagram(
+    screen,
+    [],
+    [field_at(0, 0, 2), field_at(14, 9, 1)],
+    fonts: fonts,
+  ) fails LayoutError.overlap(_, _)
+}
+
+test "a field that's wider than any screen is refused" {
+  glyph = Glyph { character: '0', picture: Picture(2048, 1, (_, _) => red) }
+  font = Font("squares", [glyph], Picture(2048, 1, (_, _) => green))
+  widest = Screen { width: 65_535, height: 1 }
+  expect Diagram(widest, [], [field_at(0, 0, 31)], fonts: [font]) succeeds
+  expect Diagram(widest, [], [field_at(0, 0, 32)], fonts: [font]) fails LayoutError.off_screen(
+    "field"
+  )
+}
+
+test "a field has to name a font, and no other element can" {
+  expect Diagram(screen, [], [field_at(0, 0, 1)]) fails LayoutError.missing_font(_)
+  expect Diagram(
+    screen,
+    [lamp()],
+    [Element.field("a", "lamp", 0, 0, 1)],
+  ) fails LayoutError.missing_font(_)
+
+  element = Element { name: "a", symbol: "squares", x: 0, y: 0 }
+  expect Diagram(screen, [], [element], fonts: [squares()]) fails LayoutError.missing_symbol(_)
+}
+
 fn layout_message(error: LayoutError) -> Text { "{error}" }
 
 test layout_message {
-  :repeated_font("f")            => "font f shares its name with another font or a symbol"
-  :repeated_symbol("lamp")       => "two symbols are named lamp"
-  :missing_symbol(lamp_at(1, 2)) => "1,2 needs symbol lamp, which is missing"
-  :off_screen("S1")              => "S1 isn't wholly on the screen"
-  :overlap("S1", "T2")           => "S1 and T2 overlap"
+  :repeated_font("f")              => "font f shares its name with another font or a symbol"
+  :repeated_symbol("lamp")         => "two symbols are named lamp"
+  :missing_symbol(lamp_at(1, 2))   => "1,2 needs symbol lamp, which is missing"
+  :missing_font(field_at(0, 0, 1)) => "field needs font squares, which is missing"
+  :wrong_cell_count("N1")          => "N1 needs 1 to 32 cells"
+  :off_screen("S1")                => "S1 isn't wholly on the screen"
+  :overlap("S1", "T2")             => "S1 and T2 overlap"
 }
 
 fn frame_message(error: FrameError) -> Text { "{error}" }

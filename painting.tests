@@ -1,8 +1,8 @@
 import ./checking { Checker }
 import ./layout { Element }
 import ./likeness { Distinctness, TooAlike }
-import ./samples { black, green, lamp, lamp_at, red, sketch, solid }
-import ./symbol_set { Face }
+import ./samples { black, blue, green, lamp, lamp_at, red, sketch, solid }
+import ./symbol_set { Face, Font, Glyph }
 
 fn two_lamps(screen: Screen) -> Painter {
   on_blue = Distinctness { background: Color(0, 0, 255) }
@@ -105,4 +105,45 @@ test "every pixel around the symbols has the color that the set was judged on" (
       expect screen.pixel(frame, x, y) == format.shown(background)
     }
   }
+}
+
+fn block(color: Color) -> Picture { Picture(3, 5, (_, _) => color) }
+
+// A field of three cells, in a font of solid blocks.
+fn sketch_field(state: State) -> Text {
+  screen = Screen { width: 11, height: 6, format: each(Format.all), padding: each(0, 3) }
+  glyphs = [
+    Glyph { character: 'R', picture: block(red) },
+    Glyph { character: 'É', picture: block(green) },
+  ]
+  fonts = [Font("blocks", glyphs, block(blue))]
+  layout = [Element.field("N1", "blocks", 1, 1, 3)]
+  diagram = Diagram(screen, [], layout, Distinctness { min_pixels: 15 }, fonts)
+  var frame = screen.new_frame()
+  Painter(diagram).draw(edit frame, [state])
+  sketch(screen, frame)
+}
+
+test "a text fills a field from the left, and the other cells are unused" {
+  expect sketch_field(:text("ÉR")) == """
+    ...........
+    .GGGRRRbbb.
+    .GGGRRRbbb.
+    .GGGRRRbbb.
+    .GGGRRRbbb.
+    .GGGRRRbbb.
+    """
+}
+
+test "a field that can't show its state is one checkerboard" {
+  state =
+    each(State.text("RRRR"), :text("RRr"), :text("E\u{301}"), :no_data, :character('R'), :unused)
+  expect sketch_field(state) == """
+    ...........
+    .MMMMWWWWM.
+    .MMMMWWWWM.
+    .MMMMWWWWM.
+    .MMMMWWWWM.
+    .WWWWMMMMW.
+    """
 }

@@ -45,6 +45,10 @@ pub fn squares(name: Str = "squares", zero: Color = red, accented: Color = green
   Font(name, [square_glyph('0', zero), square_glyph('É', accented)], square(blue))
 }
 
+pub fn field_at(x: Coordinate, y: Coordinate, cells: Int) -> Element {
+  Element.field("field", "squares", x, y, cells)
+}
+
 // A frame as text, with a letter for each pixel.
 pub fn sketch(screen: Screen, frame: [u8]) -> Text {
   rows = List.filled_by(screen.height, y => {

@@ -46,6 +46,7 @@ pub type SymbolState = likeness.SymbolState
 pub type TooAlike = likeness.TooAlike
 
 pub type Element = layout.Element
+pub type CellCount = layout.CellCount
 pub type Placement = layout.Placement
 pub type Diagram = layout.Diagram
 pub type LayoutError = layout.LayoutError
