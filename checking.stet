@@ -7,16 +7,19 @@ part proofs/checking
 
 import ./colors { Color, Format, byte_at }
 import ./geometry { Rect }
-import ./layout { Diagram, FrameError, check_sizes }
+import ./layout { CellCount, Diagram, FrameError, check_sizes }
 import ./likeness { differs_from_unknown }
 import ./pictures { Picture, unknown_color, unknown_period }
-import ./rules { has_picture, is_covered, is_in_area, shows_picture, shows_state }
+import ./rules {
+  cell_shows, has_face, has_picture, is_covered, is_in_area, shows_picture, shows_state,
+}
 import ./screens { Screen }
 import ./signaling { State }
 import ./symbol_set { Symbol }
 import ./word_masks { Mask }
 
-// `no_picture` means that the element's symbol has no picture for the state that was given.
+// `no_picture` means that the element can't show the state that was given. A field can only show a
+// text that fits, and whose characters are all in its font.
 pub type Reason = wrong_pixels | no_picture
 
 // `element` is a position in the layout.
@@ -24,8 +27,9 @@ pub data Alarm { element: Size, reason: Reason }
 
 type StateMask { state: State, mask: Mask }
 
-// Where an element's symbol belongs. `origin` is the byte at which its top left pixel starts.
-type Site { symbol_index: Size, origin: Size, area: Rect }
+// Where an element's symbol belongs. `origin` is the byte at which its top left pixel starts,
+// and each cell of a field starts `cell_bytes` after the one before.
+type Site { symbol_index: Size, origin: Size, area: Rect, cells: CellCount?, cell_bytes: Size }
 
 // A checker remembers nothing about earlier frames, so no verdict can go stale.
 pub type Checker {
@@ -50,6 +54,8 @@ pub fn Checker.new(diagram: Diagram) -> Checker {
     symbol_index: placed.symbol_index,
     origin: screen.offset(placed.area.x, placed.area.y),
     area: placed.area,
+    cells: placed.cells,
+    cell_bytes: diagram.symbols[placed.symbol_index].width * screen.format.pixel_bytes,
   })
 
   masks = diagram.symbols.map(symbol => masks_of(screen, symbol))
@@ -84,7 +90,7 @@ fn unknown_strip(screen: Screen) -> List<u8> {
   bytes
 }
 
-// Checks every symbol, covers those that fail with the unknown pattern, and returns an alarm for
+// Checks every element, covers those that fail with the unknown pattern, and returns an alarm for
 // each of them, in the layout's order. Call it after all other drawing, just before the frame is
 // shown. With the wrong number of states, it covers every symbol and then fails. A frame of the
 // wrong size is neither checked nor covered, so don't show that one.
@@ -186,19 +192,48 @@ fn Checker.failure(self, element: Size, frame: [u8], state: State) -> Reason? {
   claim (result is none) == shows_state(@diagram, frame, element, state)
   claim (result == :no_picture) == not has_picture(@diagram, element, state)
 
+  cells = @sites[element].cells else return @cell_failure(element, 0, frame, state)
+  :text(text) = state else return :no_picture
+  if text.char_count() > cells { return :no_picture }
+
+  // A wrong cell doesn't end the loop, since a later character may be missing from the font.
+  var characters = text.chars, is_right = true
+  for cell in 0..cells {
+    wanted: State = if characters.next() is some(character) {
+      :character(character)
+    } else {
+      :unused
+    }
+
+    reason = @cell_failure(element, cell, frame, wanted) else continue
+    if reason is :no_picture { return reason }
+    is_right = false
+  }
+
+  if is_right { none } else { :wrong_pixels }
+}
+
+fn Checker.cell_failure(self, element: Size, cell: Size, frame: [u8], state: State) -> Reason? {
+  proved require element < @sites.size, frame.size == @screen.frame_size()
+  proved require cell < (@sites[element].cells else 1)
+  claim (result is none) == cell_shows(@diagram, frame, element, cell, state)
+  claim (result == :no_picture) == not has_face(@diagram, element, state)
+
   site = @sites[element]
+  origin = site.origin + cell * site.cell_bytes
   spec symbol = @diagram.symbols[site.symbol_index]
+  spec left = site.area.x + cell * symbol.width
   prove symbol.width <= @screen.width and are_masks_of(@masks[site.symbol_index], @screen, symbol)
   wanted = @masks[site.symbol_index].first_where(candidate => candidate.state == state)
     else return :no_picture
   prove every index, face in symbol.faces {
-    @masks[site.symbol_index][index].mask.accepts(frame[site.origin..])
-      == shows_picture(@screen, frame, site.area.x, site.area.y, symbol, face.picture)
+    @masks[site.symbol_index][index].mask.accepts(frame[origin..])
+      == shows_picture(@screen, frame, left, site.area.y, symbol, face.picture)
   } by {
-    corner_moves(@screen, frame, site.area.x, site.area.y, symbol, face.picture)
+    corner_moves(@screen, frame, left, site.area.y, symbol, face.picture)
   }
 
-  if wanted.mask.matches(frame, site.origin) { none } else { :wrong_pixels }
+  if wanted.mask.matches(frame, origin) { none } else { :wrong_pixels }
 }
 
 fn Checker.cover_all(self, edit frame: [u8]) {

@@ -9,20 +9,56 @@ import ./screens { Screen }
 import ./signaling { State }
 import ./symbol_set { Symbol }
 
-// The element's own place in the frame has the essential pixels of its symbol's picture for a
-// state.
+// A symbol shows its picture for the state, or a field shows a whole text and nothing after it.
 pub spec fn shows_state(diagram: Diagram, frame: [u8], element: Int, state: State) -> Bool {
   require 0 <= element < diagram.placements.size
 
-  placed = diagram.placements[element]
-  symbol = diagram.symbols[placed.symbol_index]
-  any face in symbol.faces {
-    face.state == state
-      and shows_picture(diagram.screen, frame, placed.area.x, placed.area.y, symbol, face.picture)
+  cells =
+    diagram.placements[element].cells else return cell_shows(diagram, frame, element, 0, state)
+  state is :text(text) and characters_of(text).size <= cells and every cell in 0..cells {
+    cell_shows(diagram, frame, element, cell, cell_state(text, cell))
   }
 }
 
 pub spec fn has_picture(diagram: Diagram, element: Int, state: State) -> Bool {
+  require 0 <= element < diagram.placements.size
+
+  cells = diagram.placements[element].cells else return has_face(diagram, element, state)
+  state is :text(text)
+    and characters_of(text).size <= cells
+    and every cell in 0..cells { has_face(diagram, element, cell_state(text, cell)) }
+}
+
+// A text's Unicode code points.
+pub spec fn characters_of(text: Str) -> List<Char> { text.chars.remaining() }
+
+// Characters fill the cells from the left, and any that are left over are unused.
+pub spec fn cell_state(text: Str, cell: Int) -> State {
+  characters = characters_of(text)
+  if 0 <= cell < characters.size { :character(characters[cell]) } else { :unused }
+}
+
+// The cell's own place in the frame has the essential pixels of the picture for a state. An element
+// that isn't a field has only cell 0.
+pub spec fn cell_shows(
+  diagram: Diagram,
+  frame: [u8],
+  element: Int,
+  cell: Int,
+  state: State,
+) -> Bool {
+  require 0 <= element < diagram.placements.size
+
+  placed = diagram.placements[element]
+  symbol = diagram.symbols[placed.symbol_index]
+  left = placed.area.x + cell * symbol.width
+  any face in symbol.faces {
+    face.state == state
+      and shows_picture(diagram.screen, frame, left, placed.area.y, symbol, face.picture)
+  }
+}
+
+pub spec fn has_face(diagram: Diagram, element: Int, state: State) -> Bool {
   require 0 <= element < diagram.placements.size
 
   any face in diagram.symbols[diagram.placements[element].symbol_index].faces {

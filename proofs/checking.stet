@@ -6,6 +6,9 @@ spec fn are_sites_of(sites: [Site], diagram: Diagram) -> Bool {
   sites.size == diagram.placements.size and every index, placed in diagram.placements {
     sites[index].symbol_index == placed.symbol_index
       and sites[index].area == placed.area
+      and sites[index].cells == placed.cells
+      and sites[index].cell_bytes
+        == diagram.symbols[placed.symbol_index].width * diagram.screen.format.pixel_bytes
       and sites[index].origin == diagram.screen.address(placed.area.x, placed.area.y)
       and sites[index].origin <= diagram.screen.frame_size()
   }
