@@ -35,29 +35,52 @@ fn essential_pixels(format: Format, symbol: Symbol) -> List<Int> {
     .filter(at => is_essential(format, symbol, at))
 }
 
-// The pattern can be shifted in 64 ways, and a cover isn't shifted.
+// The pattern can be shifted in 64 ways. A cover isn't shifted, except by the cells to its left.
 fn pattern(symbol: Symbol, at: Int, shift: Int = 0) -> Color {
   (x, y) = (at % symbol.width + shift % 8, at / symbol.width + shift / 8)
   is_magenta = (x % 8 < 4) == (y % 8 < 4)
   Color { red: 255, green: if is_magenta { 0 } else { 255 }, blue: 255 }
 }
 
+// The pictures that an element has to show, from left to right, or none if it can't show the state.
+pub fn pictures(element: Element, symbol: Symbol, state: State) -> List<Picture>? {
+  var wanted: List<State> = [state]
+  if element.cells is some(cells) {
+    :text(text) = state else return none
+    wanted = text.char_list().map(character => State.character(character))
+    if wanted.size > cells { return none }
+    wanted.grow_to(cells, :unused)
+  }
+
+  found = wanted.filter_map(one => symbol.faces.first_where(face => face.state == one)?.picture)
+  if found.size == wanted.size { found } else { none }
+}
+
 pub fn passes(screen: Screen, frame: [u8], element: Element, symbol: Symbol, state: State) -> Bool {
-  face = symbol.faces.first_where(candidate => candidate.state == state) else return false
-  for at, color in face.picture.pixels {
-    start = address(screen, element.x + at % symbol.width, element.y + at / symbol.width)
-    is_right = frame[start..].starts_with(stored(screen.format, color))
-    if not is_right and is_essential(screen.format, symbol, at) { return false }
+  wanted = pictures(element, symbol, state) else return false
+  for cell, picture in wanted {
+    left = element.x + cell * symbol.width
+    for at, color in picture.pixels {
+      start = address(screen, left + at % symbol.width, element.y + at / symbol.width)
+      is_right = frame[start..].starts_with(stored(screen.format, color))
+      if not is_right and is_essential(screen.format, symbol, at) { return false }
+    }
   }
 
   true
 }
 
 pub fn cover(screen: Screen, edit frame: [u8], element: Element, symbol: Symbol) {
-  for at in 0..symbol.width * symbol.height {
-    start = address(screen, element.x + at % symbol.width, element.y + at / symbol.width)
-    for k, byte in stored(screen.format, pattern(symbol, at)) { frame[start + k] = byte }
-    if screen.format is :xrgb8888 { frame[start + 3] = 0 }
+  for cell in 0..(element.cells else 1) {
+    left = cell * symbol.width
+    for at in 0..symbol.width * symbol.height {
+      start = address(screen, element.x + left + at % symbol.width, element.y + at / symbol.width)
+      for k, byte in stored(screen.format, pattern(symbol, at, left % 8)) {
+        frame[start + k] = byte
+      }
+
+      if screen.format is :xrgb8888 { frame[start + 3] = 0 }
+    }
   }
 }
 
@@ -120,8 +143,12 @@ pub fn accepts(format: Format, rule: Distinctness, symbols: [Symbol]) -> Bool {
   for symbol in symbols {
     essential = essential_pixels(format, symbol)
     for face in symbol.faces {
-      beside_pattern = essential.map(at => (face.picture.pixels[at], pattern(symbol, at)))
-      if not differ_enough(format, rule, beside_pattern) { return false }
+      for cell in 0..if symbol.is_font { 32 } else { 1 } {
+        shift = cell * symbol.width % 8
+        beside_cover = essential.map(at => (face.picture.pixels[at], pattern(symbol, at, shift)))
+        if not differ_enough(format, rule, beside_cover) { return false }
+      }
+
       for shift in 0..64 {
         pixels = face.picture.pixels
         pairs = List.filled_by(pixels.size, at => (pixels[at], pattern(symbol, at, shift)))

@@ -71,9 +71,11 @@ fn random_layout(edit rng: Rng, screen: Screen, symbols: [Symbol]) -> List<Eleme
     var right: Int = screen.width
     loop {
       symbol = symbols[rng.below(symbols.size)]
-      (x, y) = (right - symbol.width, screen.height - row_height * row - symbol.height)
+      cells = if symbol.is_font { some(1 + rng.below(32)) } else { none }
+      x = right - (cells else 1) * symbol.width
+      y = screen.height - row_height * row - symbol.height
       if x < 0 { break }
-      elements.push(Element { name: "{x},{y}", symbol: symbol.name, x, y })
+      elements.push(Element { name: "{x},{y}", symbol: symbol.name, x, y, cells })
       right = x - rng.below(2)
     }
   }
@@ -237,6 +239,11 @@ fn check_beside_model(
   alarms = checker.check(edit frame, states)
   expect alarms.map(alarm => alarm.element) == failed
   expect frame == covered
+  for alarm in alarms {
+    element = elements[alarm.element]
+    pictures = model.pictures(element, symbol_of(element, diagram.symbols), states[alarm.element])
+    expect (alarm.reason == :no_picture) == (pictures is none)
+  }
 
   // Covering spoils no symbol that passed, and a covered one passes for no state at all.
   expect checker.inspect(frame, states) == alarms
@@ -414,4 +421,98 @@ test "with too few states, inspect fails too, and a frame of the wrong size is l
   expect checker.check(edit short, [:track(:clear)]) fails :wrong_frame_size(80_000, 79_999)
   expect checker.check(edit long, [:track(:clear)]) fails :wrong_frame_size(80_000, 80_001)
   expect short == drawn[..79_999] and long == drawn + [0]
+}
+
+// These take from one to four bytes. A random font lacks at least the last.
+const alphabet = ['É', 'A', '🚂', '駅', ' ', 'a']
+
+fn random_font(edit rng: Rng, name: Str, width: Extent, height: Extent) -> Font {
+  (count, change_rate) = (1 + rng.below(alphabet.size - 1), rng.float())
+  faces = varied_symbol(edit rng, name, width, height, all_states[..count + 1], change_rate).faces
+  glyphs =
+    List.filled_by(count, at => Glyph { character: alphabet[at], picture: faces[at].picture })
+  Font(name, glyphs, faces[count].picture)
+}
+
+test "setup refuses just the fonts that the model does" (seed: u64, format: Format) {
+  set_time_limit(120s)
+  var rng = random.new(seed)
+  rule = random_rule(edit rng)
+  screen = Screen { width: 9, height: 9, format }
+  symbol = random_symbol(edit rng, "a", 5, 5)
+  fonts = ["f", "g"].map(name => random_font(edit rng, name, 4 + rng.below(3), 5))
+  if model.accepts(format, rule, [symbol, fonts[0].symbol, fonts[1].symbol]) {
+    expect Diagram(screen, [symbol], [], rule, fonts) succeeds
+  } else {
+    expect Diagram(screen, [symbol], [], rule, fonts) fails TooAlike(_)
+  }
+}
+
+fn acceptable_symbol_and_fonts(edit rng: Rng, screen: Screen) -> (Symbol, List<Font>) {
+  loop {
+    symbol = random_symbol(edit rng, "a", 1 + rng.below(20), 1 + rng.below(6))
+    fonts = ["f", "g"].map(name => random_font(edit rng, name, 1 + rng.below(11), 1 + rng.below(6)))
+    _ = Diagram(screen, [symbol], [], lenient, fonts) catch TooAlike(_) { continue }
+    return (symbol, fonts)
+  }
+}
+
+// It's usually one that the element can show.
+fn random_text_or_state(edit rng: Rng, element: Element, symbol: Symbol) -> State {
+  if rng.chance(if symbol.is_font { 0.1 } else { 0.9 }) { return random_state(edit rng, symbol) }
+
+  var text = ""
+  for _ in 0..rng.below((element.cells else 1) + 2) {
+    choices = if rng.chance(0.02) { alphabet.size } else { symbol.faces.size - 1 }
+    text.push_char(alphabet[rng.below(choices)])
+  }
+
+  :text(text)
+}
+
+test "faulty frames with fields get the model's alarms and covers" (
+  seed: u64,
+  format: Format,
+  padding: u8,
+) {
+  set_time_limit(120s)
+  var rng = random.new(seed)
+  screen = Screen { width: 150 + rng.below(200), height: 18, format, padding }
+  (symbol, fonts) = acceptable_symbol_and_fonts(edit rng, screen)
+  symbols = [symbol, fonts[0].symbol, fonts[1].symbol]
+  elements = random_layout(edit rng, screen, symbols)
+  diagram = Diagram(screen, [symbol], elements, lenient, fonts)
+  (painter, checker) = (Painter(diagram), Checker(diagram))
+
+  var display = SimulatedScreen(screen)
+  for _ in 0..3 {
+    states =
+      elements.map(element => random_text_or_state(edit rng, element, symbol_of(element, symbols)))
+    painter.draw(edit display.frame, states)
+    expect checker.inspect(display.frame, states).all(alarm => alarm.reason == :no_picture)
+    for _ in 0..rng.below(8) { display.inject(random_fault(edit rng, screen)) }
+    _ = check_beside_model(diagram, checker, elements, edit display.frame, states)
+    display.present()
+  }
+}
+
+test "one wrong pixel in any cell fails a field exactly if the model calls it essential" {
+  set_time_limit(120s)
+  font = standard_font()
+  screen = Screen { width: 32 * 16, height: 24, format: each(Format.all) }
+  diagram = Diagram(screen, [], [Element.field("a", "standard", 0, 0, 32)], fonts: [font])
+  checker = Checker(diagram)
+  states = [State.text(each("0123456789", "ABCDEFGHIJKLMNOPQRSTUVWXYZ012345"))]
+
+  var frame = screen.new_frame()
+  Painter(diagram).draw(edit frame, states)
+  for at in 0..16 * 24 {
+    should_fail = model.is_essential(screen.format, font.symbol, at)
+    for cell in 0..32 {
+      start = model.address(screen, 16 * cell + at % 16, at / 16)
+      frame[start] ^= 1
+      expect checker.inspect(frame, states).is_empty() != should_fail
+      frame[start] ^= 1
+    }
+  }
 }
