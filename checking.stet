@@ -11,7 +11,8 @@ import ./layout { CellCount, Diagram, FrameError, check_sizes }
 import ./likeness { differs_from_unknown }
 import ./pictures { Picture, unknown_color, unknown_period }
 import ./rules {
-  cell_shows, has_face, has_picture, is_covered, is_in_area, shows_picture, shows_state,
+  cell_shows, cell_state, characters_of, has_face, has_picture, is_covered, is_in_area,
+  shows_picture, shows_state,
 }
 import ./screens { Screen }
 import ./signaling { State }
@@ -195,16 +196,37 @@ fn Checker.failure(self, element: Size, frame: [u8], state: State) -> Reason? {
   cells = @sites[element].cells else return @cell_failure(element, 0, frame, state)
   :text(text) = state else return :no_picture
   if text.char_count() > cells { return :no_picture }
+  @text_failure(element, cells, frame, text)
+}
+
+fn Checker.text_failure(self, element: Size, cells: CellCount, frame: [u8], text: Str) -> Reason? {
+  proved require element < @sites.size, frame.size == @screen.frame_size()
+  proved require @sites[element].cells == cells
+  claim (result is none) == every cell in 0..cells {
+    cell_shows(@diagram, frame, element, cell, cell_state(text, cell))
+  }
+
+  claim (result != :no_picture)
+    == every cell in 0..cells { has_face(@diagram, element, cell_state(text, cell)) }
+
+  spec spelling = characters_of(text)
 
   // A wrong cell doesn't end the loop, since a later character may be missing from the font.
   var characters = text.chars, is_right = true
   for cell in 0..cells {
+    invariant characters.remaining() == spelling[min(cell, spelling.size)..]
+    invariant every done in 0..cell { has_face(@diagram, element, cell_state(text, done)) }
+    invariant is_right == every done in 0..cell {
+      cell_shows(@diagram, frame, element, done, cell_state(text, done))
+    }
+
     wanted: State = if characters.next() is some(character) {
       :character(character)
     } else {
       :unused
     }
 
+    prove wanted == cell_state(text, cell)
     reason = @cell_failure(element, cell, frame, wanted) else continue
     if reason is :no_picture { return reason }
     is_right = false
@@ -219,10 +241,12 @@ fn Checker.cell_failure(self, element: Size, cell: Size, frame: [u8], state: Sta
   claim (result is none) == cell_shows(@diagram, frame, element, cell, state)
   claim (result == :no_picture) == not has_face(@diagram, element, state)
 
+  proof cell_is_inside(@diagram, element, cell)
   site = @sites[element]
   origin = site.origin + cell * site.cell_bytes
   spec symbol = @diagram.symbols[site.symbol_index]
   spec left = site.area.x + cell * symbol.width
+  prove origin == @screen.address(left, site.area.y)
   prove symbol.width <= @screen.width and are_masks_of(@masks[site.symbol_index], @screen, symbol)
   wanted = @masks[site.symbol_index].first_where(candidate => candidate.state == state)
     else return :no_picture

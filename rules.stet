@@ -1,6 +1,7 @@
 // What the checker's rules mean in pixels, and what follows from them. Only claims use this, and it
 // knows nothing of masks.
 
+import unicode
 import ./geometry { Rect }
 import ./layout { Diagram }
 import ./likeness { differing_pixel_exists }
@@ -102,37 +103,85 @@ pub spec fn is_in_area(screen: Screen, at: Int, area: Rect) -> Bool {
   }
 }
 
-// No frame passes for two states of one element. So a symbol that still shows an earlier state, or
-// that was drawn in the wrong one, always fails.
+// No frame passes for two states of one element, or two texts of one field. So one that still shows
+// an earlier state, or that was drawn in the wrong one, always fails.
 pub proof fn shows_one_state(diagram: Diagram, frame: [u8], element: Int, a: State, b: State) {
   require 0 <= element < diagram.placements.size, a != b
   claim not (shows_state(diagram, frame, element, a) and shows_state(diagram, frame, element, b))
 
+  cell_shows_one_state(diagram, frame, element, 0, a, b)
+  if a is :text(first) and b is :text(second) {
+    texts_differ_in_a_cell(first, second)
+    prove every cell in 0..(diagram.placements[element].cells else 0) {
+      if cell_shows(diagram, frame, element, cell, cell_state(first, cell))
+          and cell_shows(diagram, frame, element, cell, cell_state(second, cell)) {
+        cell_state(first, cell) == cell_state(second, cell)
+      }
+    } by {
+      cell_shows_one_state(
+        diagram,
+        frame,
+        element,
+        cell,
+        cell_state(first, cell),
+        cell_state(second, cell),
+      )
+    }
+  }
+}
+
+proof fn texts_differ_in_a_cell(a: Str, b: Str) {
+  require a != b
+  claim any cell in 0..max(characters_of(a).size, characters_of(b).size) {
+    cell_state(a, cell) != cell_state(b, cell)
+  }
+
+  unicode.utf8_round_trips_text(a)
+  unicode.utf8_round_trips_text(b)
+  prove a.char_list() != b.char_list()
+}
+
+proof fn cell_shows_one_state(
+  diagram: Diagram,
+  frame: [u8],
+  element: Int,
+  cell: Int,
+  a: State,
+  b: State,
+) {
+  require 0 <= element < diagram.placements.size
+  claim if cell_shows(diagram, frame, element, cell, a)
+      and cell_shows(diagram, frame, element, cell, b) {
+    a == b
+  }
+
   spec area = diagram.placements[element].area
   spec symbol = diagram.symbols[diagram.placements[element].symbol_index]
+  spec left = area.x + cell * symbol.width
   prove every first in symbol.faces {
     every second in symbol.faces {
       if first.state != second.state {
-        not (shows_picture(diagram.screen, frame, area.x, area.y, symbol, first.picture)
-          and shows_picture(diagram.screen, frame, area.x, area.y, symbol, second.picture))
+        not (shows_picture(diagram.screen, frame, left, area.y, symbol, first.picture)
+          and shows_picture(diagram.screen, frame, left, area.y, symbol, second.picture))
       }
     }
   } by {
     differing_pixel_exists(diagram.distinctness, diagram.screen.format, symbol, first, second)
-    shows_one_picture(diagram.screen, frame, area, symbol, first.picture, second.picture)
+    shows_one_picture(diagram.screen, frame, left, area.y, symbol, first.picture, second.picture)
   }
 }
 
 proof fn shows_one_picture(
   screen: Screen,
   frame: [u8],
-  area: Rect,
+  left: Int,
+  top: Int,
   symbol: Symbol,
   a: Picture,
   b: Picture,
 ) {
-  claim if shows_picture(screen, frame, area.x, area.y, symbol, a)
-      and shows_picture(screen, frame, area.x, area.y, symbol, b) {
+  claim if shows_picture(screen, frame, left, top, symbol, a)
+      and shows_picture(screen, frame, left, top, symbol, b) {
     every y in 0..symbol.height {
       every x in 0..symbol.width {
         if symbol.is_essential(screen.format, x, y) {

@@ -23,6 +23,18 @@ spec fn are_masks_of(masks: [StateMask], screen: Screen, symbol: Symbol) -> Bool
   }
 }
 
+proof fn cell_is_inside(diagram: Diagram, element: Int, cell: Int) {
+  require 0 <= element < diagram.placements.size
+  require 0 <= cell < (diagram.placements[element].cells else 1)
+
+  spec area = diagram.placements[element].area
+  spec width = diagram.symbols[diagram.placements[element].symbol_index].width
+  claim 0 <= cell * width and cell * width + width <= area.width
+  claim 0 <= diagram.screen.address(area.x + cell * width, area.y) <= diagram.screen.frame_size()
+
+  addresses_rise(diagram.screen, area.x + cell * width, area.y, 0, diagram.screen.height)
+}
+
 // A symbol at some corner is at 0, 0 in the part of the frame that starts there.
 proof fn corner_moves(
   screen: Screen,
@@ -210,14 +222,50 @@ proof fn covers_spare(
     }
   }
 
+  prove every cell in 0..(diagram.placements[element].cells else 1) {
+    every shown: State {
+      cell_shows(diagram, after, element, cell, shown)
+        == cell_shows(diagram, before, element, cell, shown)
+    }
+  } by {
+    cell_is_kept(diagram, before, after, element, cell, shown)
+  }
+}
+
+spec fn is_area_kept(screen: Screen, before: [u8], after: [u8], area: Rect) -> Bool {
+  every y in 0..area.height {
+    every x in 0..area.width { is_pixel_kept(screen, before, after, area.x + x, area.y + y) }
+  }
+}
+
+proof fn cell_is_kept(
+  diagram: Diagram,
+  before: [u8],
+  after: [u8],
+  element: Int,
+  cell: Int,
+  state: State,
+) {
+  require 0 <= element < diagram.placements.size
+  require 0 <= cell < (diagram.placements[element].cells else 1)
+  require is_area_kept(diagram.screen, before, after, diagram.placements[element].area)
+  claim cell_shows(diagram, after, element, cell, state)
+    == cell_shows(diagram, before, element, cell, state)
+
+  spec screen = diagram.screen
+  spec area = diagram.placements[element].area
   spec symbol = diagram.symbols[diagram.placements[element].symbol_index]
+  spec left = area.x + cell * symbol.width
+  cell_is_inside(diagram, element, cell)
   prove every face in symbol.faces {
-    every y in 0..area.height {
-      every x in 0..area.width {
-        screen.shows(after, area.x + x, area.y + y, face.picture.at(x, y))
-          == screen.shows(before, area.x + x, area.y + y, face.picture.at(x, y))
+    every y in 0..symbol.height {
+      every x in 0..symbol.width {
+        screen.shows(after, left + x, area.y + y, face.picture.at(x, y))
+          == screen.shows(before, left + x, area.y + y, face.picture.at(x, y))
       }
     }
+  } by {
+    prove is_pixel_kept(screen, before, after, area.x + (cell * symbol.width + x), area.y + y)
   }
 }
 
@@ -234,5 +282,10 @@ proof fn cover_shows_no_state(diagram: Diagram, frame: [u8], element: Int, state
     not shows_picture(screen, frame, area.x, area.y, symbol, face.picture)
   } by {
     prove differs_from_unknown(screen.format, symbol, face.picture)
+  }
+
+  // One wrong cell is enough to fail a field.
+  if state is :text(text) {
+    prove not cell_shows(diagram, frame, element, 0, cell_state(text, 0))
   }
 }
