@@ -8,7 +8,7 @@ part proofs/checking
 import ./colors { Color, Format, byte_at }
 import ./geometry { Rect }
 import ./layout { CellCount, Diagram, FrameError, check_sizes }
-import ./likeness { differs_from_unknown }
+import ./likeness { differs_from_covers, differs_from_unknown }
 import ./pictures { Picture, unknown_color, unknown_period }
 import ./rules {
   cell_shows, cell_state, characters_of, has_face, has_picture, is_covered, is_in_area,

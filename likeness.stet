@@ -95,11 +95,15 @@ fn Distinctness.check_pair(
 // from the pattern only elsewhere would pass while it was covered.
 fn Distinctness.looks_unknown(self, format: Format, symbol: Symbol, picture: Picture) -> Bool {
   require picture.width == symbol.width, picture.height == symbol.height
-  claim result == any cell in 0..if symbol.is_font { 8 } else { 1 } {
+
+  spec most_cells = if symbol.is_font { 32 } else { 1 }
+  claim result == any cell in 0..most_cells {
     @unlike_unknown(format, symbol, picture, cell * symbol.width % 8, symbol.height) < @min_pixels
   }
 
-  claim result or differs_from_unknown(format, symbol, picture)
+  claim result or differs_from_covers(format, symbol, picture)
+
+  prove every cell in 0..most_cells { cell * symbol.width % 8 == cell % 8 * symbol.width % 8 }
 
   // A field has one cover, so its cells get different parts of the pattern, until that repeats.
   cells = if symbol.is_font { unknown_period } else { 1 }
@@ -122,7 +126,7 @@ fn Distinctness.looks_like_cover(
 ) -> Bool {
   require picture.width == symbol.width, picture.height == symbol.height, 0 <= left < unknown_period
   claim result == (@unlike_unknown(format, symbol, picture, left, symbol.height) < @min_pixels)
-  claim if left == 0 { result or differs_from_unknown(format, symbol, picture) }
+  claim result or differs_from_unknown(format, symbol, picture, left)
 
   var differing = 0
   for y in 0..symbol.height {
@@ -276,12 +280,27 @@ spec fn Distinctness.unlike_unknown_in_row(
   })
 }
 
-// Some essential pixel of the picture is stored differently from the unknown pattern's.
-pub spec fn differs_from_unknown(format: Format, symbol: Symbol, picture: Picture) -> Bool {
+// The picture differs from its cover, and if it's a font's, in whichever cell of a field it is.
+pub spec fn differs_from_covers(format: Format, symbol: Symbol, picture: Picture) -> Bool {
+  every cell in 0..if symbol.is_font { 32 } else { 1 } {
+    differs_from_unknown(format, symbol, picture, cell * symbol.width % unknown_period)
+  }
+}
+
+// Some essential pixel of the picture is stored differently from the unknown pattern's, from its
+// column `left` on.
+pub spec fn differs_from_unknown(
+  format: Format,
+  symbol: Symbol,
+  picture: Picture,
+  left: Int,
+) -> Bool {
+  require 0 <= left < unknown_period
+
   picture.width == symbol.width and picture.height == symbol.height and any y in 0..symbol.height {
     any x in 0..symbol.width {
       symbol.is_essential(format, x, y)
-        and format.encode(picture.at(x, y)) != format.encode(unknown_color(x, y))
+        and format.encode(picture.at(x, y)) != format.encode(unknown_color(left + x, y))
     }
   }
 }

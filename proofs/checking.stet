@@ -269,23 +269,61 @@ proof fn cell_is_kept(
   }
 }
 
-// Setup saw that each picture has an essential pixel which isn't the unknown pattern's.
 proof fn cover_shows_no_state(diagram: Diagram, frame: [u8], element: Int, state: State) {
   require 0 <= element < diagram.placements.size
   require is_covered(diagram.screen, frame, diagram.placements[element].area)
   claim not shows_state(diagram, frame, element, state)
 
+  cover_shows_no_cell(diagram, frame, element, 0, state)
+  if state is :text(text) {
+    cover_shows_no_cell(diagram, frame, element, 0, cell_state(text, 0))
+  }
+}
+
+// Setup saw that each picture has an essential pixel which isn't the cover's, in whichever cell.
+proof fn cover_shows_no_cell(diagram: Diagram, frame: [u8], element: Int, cell: Int, state: State) {
+  require 0 <= element < diagram.placements.size
+  require 0 <= cell < (diagram.placements[element].cells else 1)
+  require is_covered(diagram.screen, frame, diagram.placements[element].area)
+  claim not cell_shows(diagram, frame, element, cell, state)
+
   spec screen = diagram.screen
   spec area = diagram.placements[element].area
   spec symbol = diagram.symbols[diagram.placements[element].symbol_index]
+  spec left = cell * symbol.width
+  cell_is_inside(diagram, element, cell)
   prove every face in symbol.faces {
-    not shows_picture(screen, frame, area.x, area.y, symbol, face.picture)
+    not shows_picture(screen, frame, area.x + left, area.y, symbol, face.picture)
   } by {
-    prove differs_from_unknown(screen.format, symbol, face.picture)
+    prove differs_from_covers(screen.format, symbol, face.picture)
+    cover_shows_no_picture(screen, frame, area, left, symbol, face.picture)
   }
+}
 
-  // One wrong cell is enough to fail a field.
-  if state is :text(text) {
-    prove not cell_shows(diagram, frame, element, 0, cell_state(text, 0))
+proof fn cover_shows_no_picture(
+  screen: Screen,
+  frame: [u8],
+  area: Rect,
+  left: Int,
+  symbol: Symbol,
+  picture: Picture,
+) {
+  require 0 <= left, left + symbol.width <= area.width, symbol.height == area.height
+  require is_covered(screen, frame, area)
+  require differs_from_unknown(screen.format, symbol, picture, left % unknown_period)
+  claim not shows_picture(screen, frame, area.x + left, area.y, symbol, picture)
+
+  prove every y in 0..symbol.height {
+    every x in 0..symbol.width {
+      screen.shows(
+        frame,
+        area.x + left + x,
+        area.y + y,
+        unknown_color(left % unknown_period + x, y),
+      )
+    }
+  } by {
+    prove screen.shows(frame, area.x + (left + x), area.y + y, unknown_color(left + x, y))
+    prove unknown_color(left + x, y) == unknown_color(left % unknown_period + x, y)
   }
 }
