@@ -19,6 +19,12 @@ fn tracks(name: Str, x: Coordinate, y: Coordinate, count: Size, states: [State; 
   List.filled_by(count, n => placed("{name}{n + 1}", "track", x + 32 * n, y, states))
 }
 
+// A name is a field whose text never changes.
+fn label(name: Str, x: Coordinate, y: Coordinate) -> Part {
+  element = Element.field("name of {name}", "standard", x, y, name.char_count())
+  Part { element, route_set: :text(name), train_passing: :text(name) }
+}
+
 const idle_track: [State; 2] = [:track(:clear), :track(:clear)]
 const idle_switch: [State; 2] = [:switch(:normal, :clear), :switch(:normal, :clear)]
 const crossing_over: [State; 2] = [:switch(:reversed, :route_set), :switch(:reversed, :occupied)]
@@ -33,6 +39,12 @@ fn junction() -> List<Part> {
     placed("W2", "switch_left_up", 176, 112, crossing_over),
     placed("W3", "switch_right_up", 288, 48, idle_switch),
     placed("E0", "bend_left_down", 288, 16, idle_track),
+    label("S1", 106, 6),
+    label("S2", 380, 144),
+    label("S3", 388, 80),
+    label("W1", 160, 24),
+    label("W2", 184, 144),
+    label("W3", 256, 24),
   ]
 
   parts.append(tracks("A", 16, 48, 4, [:track(:occupied), :track(:clear)]))
@@ -44,14 +56,34 @@ fn junction() -> List<Part> {
   parts
 }
 
-data Scene { name: Text, is_train_passing: Bool = false, faults: List<Fault> = [] }
+// The train's number is shown by track A while it waits, and then by the crossover.
+const berths: List<Element> = [
+  Element.field("number at A", "standard", 64, 80, 4),
+  Element.field("number at X", "standard", 208, 80, 4),
+]
+
+data Scene {
+  name: Text,
+  train: Text = "1A23",
+  is_train_passing: Bool = false,
+  faults: List<Fault> = [],
+}
+
+// The states of the parts, and then of the berths.
+fn Scene.states(self, parts: [Part]) -> List<State> {
+  if @is_train_passing {
+    parts.map(each => each.train_passing) + [:text(""), :text(@train)]
+  } else {
+    parts.map(each => each.route_set) + [:text(@train), :text("")]
+  }
+}
 
 const window_blue = Color(40, 90, 170)
 
 const scenes: List<Scene> = [
   Scene { name: "clean" },
   Scene { name: "harmless-overlay", faults: [:covered(Rect(40, 24, 62, 30), window_blue)] },
-  Scene { name: "covered", faults: [:covered(Rect(260, 76, 110, 30), window_blue)] },
+  Scene { name: "covered", faults: [:covered(Rect(280, 76, 90, 30), window_blue)] },
   Scene { name: "stale", is_train_passing: true, faults: [:stale(Rect(0, 0, 480, 48))] },
   Scene {
     name: "misplaced",
@@ -63,26 +95,34 @@ const scenes: List<Scene> = [
     is_train_passing: true,
     faults: [:flipped_bits(Rect(170, 64, 1, 1), 1)],
   },
-  Scene { name: "recovered", is_train_passing: true },
+  // The train has been renumbered, and the screen still shows its old number.
+  Scene {
+    name: "stale-number",
+    train: "1A28",
+    is_train_passing: true,
+    faults: [:stale(Rect(208, 80, 64, 24))],
+  },
+  Scene { name: "recovered", train: "1A28", is_train_passing: true },
 ]
 
 fn main() {
   folder = Env.args().first()
   parts = junction()
   screen = Screen { width: 480, height: 176 }
-  diagram = Diagram(screen, trackcheck.standard_symbols(), parts.map(each => each.element))
+  layout = parts.map(each => each.element) + berths
+  fonts = [trackcheck.standard_font()]
+  diagram = Diagram(screen, trackcheck.standard_symbols(), layout, fonts: fonts)
   (painter, checker) = (Painter(diagram), Checker(diagram))
 
   var display = SimulatedScreen(screen)
   for number, scene in scenes {
-    states =
-      parts.map(each => if scene.is_train_passing { each.train_passing } else { each.route_set })
+    states = scene.states(parts)
     painter.draw(edit display.frame, states)
     for fault in scene.faults { display.inject(fault) }
     alarms = checker.check(edit display.frame, states)
     display.present()
 
-    names = alarms.map(alarm => parts[alarm.element].element.name).join(", ")
+    names = alarms.map(alarm => layout[alarm.element].name).join(", ")
     Console.print("{scene.name}: {if alarms.is_empty() { "all pass" } else { "{names} unknown" }}")
     if folder is some(path) {
       io.make_folders("{path}")
