@@ -15,7 +15,7 @@ import ./rules {
   shows_picture, shows_state,
 }
 import ./screens { Screen }
-import ./signaling { State }
+import ./signaling { State, numbers_differ }
 import ./symbol_set { Symbol }
 import ./word_masks { Mask }
 
@@ -26,7 +26,7 @@ pub type Reason = wrong_pixels | no_picture
 // `element` is a position in the layout.
 pub data Alarm { element: Size, reason: Reason }
 
-type StateMask { state: State, mask: Mask }
+type StateMask { state_number: Int, mask: Mask }
 
 // Where an element's symbol belongs. `origin` is the byte at which its top left pixel starts,
 // and each cell of a field starts `cell_bytes` after the one before.
@@ -67,7 +67,7 @@ fn masks_of(screen: Screen, symbol: Symbol) -> List<StateMask> {
   claim are_masks_of(result, screen, symbol)
 
   symbol.faces.map(face => StateMask {
-    state: face.state,
+    state_number: face.state.number(),
     mask: Mask(screen, symbol, face.picture),
   })
 }
@@ -235,7 +235,13 @@ fn Checker.text_failure(self, element: Size, cells: CellCount, frame: [u8], text
   if is_right { none } else { :wrong_pixels }
 }
 
-fn Checker.cell_failure(self, element: Size, cell: Size, frame: [u8], state: State) -> Reason? {
+inline fn Checker.cell_failure(
+  self,
+  element: Size,
+  cell: Size,
+  frame: [u8],
+  state: State,
+) -> Reason? {
   proved require element < @sites.size, frame.size == @screen.frame_size()
   proved require cell < (@sites[element].cells else 1)
   claim (result is none) == cell_shows(@diagram, frame, element, cell, state)
@@ -248,7 +254,14 @@ fn Checker.cell_failure(self, element: Size, cell: Size, frame: [u8], state: Sta
   spec left = site.area.x + cell * symbol.width
   prove origin == @screen.address(left, site.area.y)
   prove symbol.width <= @screen.width and are_masks_of(@masks[site.symbol_index], @screen, symbol)
-  wanted = @masks[site.symbol_index].first_where(candidate => candidate.state == state)
+  prove every face in symbol.faces {
+    (face.state.number() == state.number()) == (face.state == state)
+  } by {
+    numbers_differ(face.state, state)
+  }
+
+  number = state.number()
+  wanted = @masks[site.symbol_index].first_where(candidate => candidate.state_number == number)
     else return :no_picture
   prove every index, face in symbol.faces {
     @masks[site.symbol_index][index].mask.accepts(frame[origin..])

@@ -22,3 +22,21 @@ pub type State =
   | unused
 
 pub fn State.is_for_fields(self) -> Bool { self is :text(_) | :character(_) | :unused }
+
+// Each state that a picture can stand for has its own number, which is quicker to compare.
+pub fn State.number(self) -> Int {
+  match self {
+    :track(occupancy) => Int(occupancy)
+    :switch(position, occupancy) => 3 + 3 * Int(position) + Int(occupancy)
+    :signal(aspect) => 12 + Int(aspect)
+    :no_data => 16
+    :text(_) => 17
+    :unused => 18
+    :character(character) => 19 + Int(character)
+  }
+}
+
+pub proof fn numbers_differ(a: State, b: State) {
+  require a is not :text(_)
+  claim (a.number() == b.number()) == (a == b)
+}

@@ -22,6 +22,7 @@ pub type Symbol {
     face.picture.width == @width and face.picture.height == @height
   }
   claim has_one_face_per_state(@faces)
+  claim every face in @faces { face.state is not :text(_) }
 
 // Each case starts with the symbol's name.
 pub type SymbolError =

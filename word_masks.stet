@@ -143,7 +143,7 @@ simd fn Mask.matches_whole_blocks(self, bytes: [u8]) -> Bool {
     // A wrong bit in any block so far is still set in `wrong`.
     invariant (wrong == [u64(0); block_words]) == every k in 0..index { @blocks[k].accepts(bytes) }
 
-    run = bytes[block.offset..][..block_bytes]
+    run = bytes[block.offset..block.offset + block_bytes]
     spec before = wrong
     for k in 0..block_words {
       invariant every j in 0..block_words {

@@ -16,7 +16,7 @@ spec fn are_sites_of(sites: [Site], diagram: Diagram) -> Bool {
 
 spec fn are_masks_of(masks: [StateMask], screen: Screen, symbol: Symbol) -> Bool {
   masks.size == symbol.faces.size and every index, face in symbol.faces {
-    masks[index].state == face.state
+    masks[index].state_number == face.state.number()
       and (symbol.width > screen.width or every bytes: List<u8> {
         masks[index].mask.accepts(bytes) == shows_picture(screen, bytes, 0, 0, symbol, face.picture)
       })
