@@ -1,6 +1,6 @@
 # trackcheck
 
-A Stet package that draws a railway diagram and independently checks the finished pixels. A symbol that's covered, stale, misplaced or corrupted is replaced by a magenta and white checkerboard, so the operator sees "unknown" and not a wrong state.
+A Stet package that draws a railway diagram and independently checks the finished pixels. A symbol or a text field that's covered, stale, misplaced or corrupted is replaced by a magenta and white checkerboard, so the operator sees "unknown" and not a wrong state.
 
 A symbol's *essential* pixels are those at which any two of its states differ. It passes only if all of them match its current state. No other pixel matters.
 
@@ -35,14 +35,14 @@ fn main() {
 | Name | What it's for |
 |-|-|
 | `Screen` | A framebuffer's size, row padding and format: `:rgb565`, `:rgb888` or `:xrgb8888`, all little-endian. |
-| `State` | `:track(occupancy)`, `:switch(position, occupancy)`, `:signal(aspect)` or `:no_data`. See signaling.stet. |
+| `State` | `:track(occupancy)`, `:switch(position, occupancy)`, `:signal(aspect)`, `:text(text)` or `:no_data`. See signaling.stet. |
 | `Symbol(name, faces)` | Your own symbol. Each `Face` has a state and a `Picture(width, height, (x, y) => color)`. |
-| `Distinctness` | An optional last argument of `Diagram`. By default, two states must differ in 16 pixels, each by 64 of 255 in some channel. It also holds the background, which is black by default: `Distinctness { background: Color(128, 128, 128) }`. |
+| `Distinctness` | An optional fourth argument of `Diagram`. By default, two states must differ in 16 pixels, each by 64 of 255 in some channel. It also holds the background, which is black by default: `Distinctness { background: Color(128, 128, 128) }`. |
 | `Painter(diagram)` | Always draws on the background that the set was judged on. A renderer of your own has to use that color too, which is `diagram.distinctness.background`. |
 | `checker.inspect(frame, states)` | Returns the same alarms as `check`, but covers nothing. |
 | `SimulatedScreen` | A screen in memory. `inject` takes a `Fault`: `:covered`, `:stale`, `:moved` or `:flipped_bits`. |
 
-The checker makes its masks from the diagram, and uses nothing of the painter's, so it can check your own renderer too. The two do share the pictures, the layout and the code for a pixel's color and address. With the wrong number of states, `check` covers every symbol and then fails. A frame of the wrong size is neither checked nor covered, so don't show that one. The check ends at the frame that you pass: it can't see a frozen monitor, or states that were already wrong. Report alarms by a second route too, since faulty memory may not hold the cover.
+The checker makes its masks from the diagram, and uses nothing of the painter's, so it can check your own renderer too. The two do share the pictures, the layout and the code for a pixel's color and address. With the wrong number of states, `check` covers every element and then fails. A frame of the wrong size is neither checked nor covered, so don't show that one. The check ends at the frame that you pass: it can't see a frozen monitor, or states that were already wrong. Report alarms by a second route too, since faulty memory may not hold the cover.
 
 ### Standard symbols
 | Name | Size | Where its lines end |
@@ -52,6 +52,39 @@ The checker makes its masks from the diagram, and uses nothing of the painter's,
 | `switch_right_down`, and the same three others | 48 × 32 | Straight across when normal, and as that bend when reversed |
 | `diagonal_down`, `diagonal_up` | 48 × 32 | The top and bottom edges, 8 pixels in from opposite corners |
 | `signal_right`, `signal_left` | 48 × 16 | |
+
+### Text fields
+A field shows a train's number, or a name, in a row of 1 to 32 cells. Its state is a text.
+
+```stet
+import rail/trackcheck { Checker, Diagram, Element, Painter, Screen }
+
+fn main() {
+  screen = Screen { width: 640, height: 480 }
+  layout = [
+    Element { name: "S3", symbol: "signal_right", x: 0, y: 24 },
+    Element.field("name of S3", font: "standard", x: 8, y: 0, cells: 2),
+    Element.field("train at S3", font: "standard", x: 64, y: 20, cells: 4),
+  ]
+  fonts = [trackcheck.standard_font()]
+  diagram = Diagram(screen, trackcheck.standard_symbols(), layout, fonts: fonts)
+  (painter, checker) = (Painter(diagram), Checker(diagram))
+  var frame = screen.new_frame()
+
+  // The frame still shows 1A23 when the train has become 1A28.
+  painter.draw(edit frame, [:signal(:stop), :text("S3"), :text("1A23")])
+  for alarm in checker.check(edit frame, [:signal(:stop), :text("S3"), :text("1A28")]) {
+    Console.print("{layout[alarm.element].name}: {alarm.reason}")  // train at S3: wrong_pixels
+  }
+}
+```
+
+- Characters fill the cells from the left, and any other cell shows the font's "unused" picture. `:text("")` means that there's no train.
+- A cell's pixel is essential if any two of the font's pictures differ there, counting the unused one. If one is wrong, the field gets one `wrong_pixels` alarm, and one checkerboard covers all of it.
+- A text is never shortened or changed. If it's too long, or has a character that the font lacks, the field is drawn as unknown and gets a `no_picture` alarm. So does a field whose state isn't a text, and a symbol that's given one.
+- `standard_font()` is named "standard". It has 0–9 and A–Z, with no space or lower case, white on black in cells of 16 × 24. An unused cell is a small gray dot.
+- `Font(name, glyphs, unused)` makes your own, from a `Glyph { character, picture }` for each character and the unused picture, all of one size. A character is one Unicode code point, matched exactly. A font can't share its name with another, or with a symbol.
+- For likeness, each character counts as a state, and so does "unused". So two fonts may draw "A" alike, but it can't look like any "B", or like any symbol.
 
 ## Limits
 - Two pictures are distinct if at least 16 pixels differ by at least 64 of 255 in red, green or blue, as the screen's format shows them. That's no model of eyesight: 16 dark blue pixels are enough to separate two 99 × 99 pictures. An installation may choose its own numbers in `Distinctness`.
@@ -65,37 +98,41 @@ The checker makes its masks from the diagram, and uses nothing of the painter's,
     stet run demo/main.stet -- tmp/frames
     stet build bench/main.stet -o tmp/bench && tmp/bench
 
-The demo runs a junction through each kind of fault, prints the alarms, and saves the frames as PPM images. The benchmark packs a screen with symbols. These times are from one core:
+The demo runs a junction through each kind of fault, including a stale train number, prints the alarms, and saves the frames as PPM images. The benchmark packs a screen with symbols or with fields. These times are from one core:
 
-| Screen | Symbols | Setup | Draw | Check, all pass | Check and cover, all fail |
+| Screen | Elements | Setup | Draw | Check, all pass | Check and cover, all fail |
 |-|-|-|-|-|-|
-| 1920 × 1080 | 1,320 | 35 ms | 1 ms | 0.28 ms | 0.8 ms |
-| 3840 × 2160 | 5,360 | 40 ms | 6 ms | 1.2 ms | 4.5 ms |
+| 1920 × 1080 | 1,320 symbols | 40 ms | 1.4 ms | 0.27 ms | 0.9 ms |
+| 3840 × 2160 | 5,360 symbols | 40 ms | 8.5 ms | 1.9 ms | 5.2 ms |
+| 1920 × 1080 | 1,350 four-cell fields | 250 ms | 2 ms | 0.6 ms | 1.4 ms |
 
-Setup compares every pair of elements, so its time grows with the square of their number. It also slides pictures over each other, which can take seconds if their sizes differ by hundreds of pixels.
+Setup compares every pair of elements, so its time grows with the square of their number. It also slides pictures over each other, which can take seconds if their sizes differ by hundreds of pixels, or if fonts have hundreds of characters.
 
 ## What's proved
-These hold for every screen, symbol set, layout and frame. rules.stet says what they mean in pixels, and `stet prove --list-claims` lists the claims.
+These hold for every screen, symbol set, font, layout and frame. rules.stet says what they mean in pixels, and `stet prove --list-claims` lists the claims.
 
 **Checking a frame**
 - A symbol passes exactly when all of its essential pixels, at its element's place, show its picture for the current state. So no other pixel can raise an alarm.
+- A field passes exactly when its state is a text that fits, its font has each character, and every essential pixel of every cell is right, including the unused cells.
 - No element is skipped. Each one that fails gets one alarm, in the layout's order, with the right reason.
-- No frame passes for two states of one element, so a symbol that still shows an earlier state always fails.
-- `check` covers every pixel of each failed symbol with the checkerboard, and changes no other byte of the frame.
-- After that, a symbol that passed still passes, and a covered one passes for no state.
+- No frame passes for two states of one element, or for two texts of one field, so one that still shows an earlier state always fails.
+- `check` covers every pixel of each failed element with one checkerboard, and changes no other byte of the frame.
+- After that, an element that passed still passes, and a covered one passes for no state. No cell of a covered field passes for a character, or as unused.
 - A check always finishes, and never panics. It's refused exactly if the frame or the list of states is the wrong size.
-- A frame of the wrong size is left as it was. If only the number of states is wrong, `check` covers every symbol, and changes no other byte.
-- So after `check` on a frame of the right size, whether it succeeds or fails, each symbol has either passed or is wholly covered.
+- A frame of the wrong size is left as it was. If only the number of states is wrong, `check` covers every element, and changes no other byte.
+- So after `check` on a frame of the right size, whether it succeeds or fails, each element has either passed or is wholly covered. A field has passed only if every cell has.
 
 **Setup**
-- A diagram has the screen and the symbols that you gave, and each element has its own position and the symbol that it names. A checker judges by the diagram that it was made from.
-- `Diagram` refuses a set or a layout exactly when one of these is true:
+- A diagram has the screen, symbols and fonts that you gave, and each element has its own position, its cells, and the symbol or font that it names. A checker judges by the diagram that it was made from.
+- `Diagram` refuses a set or a layout exactly when one of these is true, counting each character and "unused" as a state:
   - Two pictures stand for different states, and differ clearly in too few pixels. They're compared in each position where the narrower is within the wider's columns and the shorter within the taller's rows, and also moved from there by up to 2 pixels across, up to 2 up or down, or both. Every pixel of either picture counts, and beyond a picture's edges is the background.
-  - A picture differs clearly from its cover in too few essential pixels.
+  - A picture differs clearly from its cover in too few essential pixels. For a font, that's in any cell that a field can have.
   - A whole picture differs clearly in too few pixels from the checkerboard, shifted by any amount.
-  - Two symbols share a name, or an element names one that's missing.
+  - Two of the symbols and fonts share a name, a field's font is missing, or another element's symbol is.
+  - A field doesn't have 1 to 32 cells.
   - An element isn't wholly on the screen, or overlaps another.
-- `Symbol` accepts just those lists that have two or more pictures, of one size, for different states.
+- `Symbol` accepts just those lists that have two or more pictures, of one size, for different states, none of which is a text, a character or "unused".
+- `Font` accepts just those that have at least one character, none twice, and pictures of one size. It keeps each picture for the character that it was given for.
 - Making a `Diagram` or a `Checker` never panics.
 
 **Drawing** a frame allocates no memory, and a painter is made with the background that its set was judged on. Nothing else is proved about it, since the checker doesn't trust it.
@@ -108,12 +145,13 @@ These hold for every screen, symbol set, layout and frame. rules.stet says what 
 
 ## What's only tested
 - That the standard symbols look right. Tests follow each line from edge to edge, and read each signal's lamps, in every state and direction.
-- That the painter draws each symbol in its place and state, so that a frame with no fault passes, and fills the rest with its background.
+- That the ready-made font has its characters, colors and margins, is accepted with the standard symbols in every format, and keeps 0 and O, 1 and I, 2 and Z, 5 and S, and 8 and B at least 32 pixels apart. That each picture reads as its character was checked only by eye.
+- That the painter draws each symbol and field in its place and state, so that a frame with no fault passes, and fills the rest with its background.
 - That `Picture` keeps the colors that it's given, and that `mirrored` and `flipped` turn them the right way.
 - The defaults of 16 pixels, 64 of 255 and a black background, and which error a refusal gives.
 - `Screen.fill`, the simulated faults and screenshots.
 
-Refusals, alarms and covers are also compared with a plain model (model.tests), which shares no code with the package. It runs on random symbols of up to 80 × 46 pixels and 17 states, on an HD screen that's packed with standard symbols, and on symbols 65,535 pixels wide or high. Another test spoils each pixel of each standard picture in turn.
+Refusals, alarms and covers are also compared with a plain model (model.tests), which shares no code with the package. It runs on random symbols of up to 80 × 46 pixels and 17 states, on an HD screen that's packed with standard symbols, and on symbols 65,535 pixels wide or high. It also runs on random fonts, in fields of up to 32 cells. Other tests spoil each pixel of each standard symbol in turn, and each pixel of a field.
 
 ## What's checked at run time
 `Screen.pixel`, `set_pixel`, `Picture.at` and the like panic if they're given a position that's out of range, or a frame of the wrong size. In the code that's only tested, so does an index or a sum that the compiler couldn't prove safe.
