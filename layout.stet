@@ -222,7 +222,10 @@ spec fn can_place(elements: [Element], screen: Screen, symbols: [Symbol]) -> Boo
 }
 
 spec fn area_of(element: Element, symbols: [Symbol]) -> Rect? {
-  index = try symbols.find_where(symbol => element.asks_for(symbol))
+  index = try symbols.find_where(symbol => {
+    symbol.name == element.symbol and symbol.is_font == (element.cells is not none)
+  })
+
   count = element.cells else 1
   width = count * symbols[index].width
   if not (1 <= count <= 32) or width > 65_535 { return none }
