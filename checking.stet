@@ -215,7 +215,6 @@ fn Checker.text_failure(self, element: Size, cells: CellCount, frame: [u8], text
   var characters = text.chars, is_right = true
   for cell in 0..cells {
     invariant characters.remaining() == spelling[min(cell, spelling.size)..]
-    invariant every done in 0..cell { has_face(@diagram, element, cell_state(text, done)) }
     invariant is_right == every done in 0..cell {
       cell_shows(@diagram, frame, element, done, cell_state(text, done))
     }

@@ -136,6 +136,7 @@ proof fn texts_differ_in_a_cell(a: Str, b: Str) {
     cell_state(a, cell) != cell_state(b, cell)
   }
 
+  // Each text can be rebuilt from its characters, so different texts have different ones.
   unicode.utf8_round_trips_text(a)
   unicode.utf8_round_trips_text(b)
   prove a.char_list() != b.char_list()
@@ -167,27 +168,5 @@ proof fn cell_shows_one_state(
     }
   } by {
     differing_pixel_exists(diagram.distinctness, diagram.screen.format, symbol, first, second)
-    shows_one_picture(diagram.screen, frame, left, area.y, symbol, first.picture, second.picture)
-  }
-}
-
-proof fn shows_one_picture(
-  screen: Screen,
-  frame: [u8],
-  left: Int,
-  top: Int,
-  symbol: Symbol,
-  a: Picture,
-  b: Picture,
-) {
-  claim if shows_picture(screen, frame, left, top, symbol, a)
-      and shows_picture(screen, frame, left, top, symbol, b) {
-    every y in 0..symbol.height {
-      every x in 0..symbol.width {
-        if symbol.is_essential(screen.format, x, y) {
-          screen.format.encode(a.at(x, y)) == screen.format.encode(b.at(x, y))
-        }
-      }
-    }
   }
 }

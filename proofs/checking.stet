@@ -31,8 +31,6 @@ proof fn cell_is_inside(diagram: Diagram, element: Int, cell: Int) {
   spec width = diagram.symbols[diagram.placements[element].symbol_index].width
   claim 0 <= cell * width and cell * width + width <= area.width
   claim 0 <= diagram.screen.address(area.x + cell * width, area.y) <= diagram.screen.frame_size()
-
-  addresses_rise(diagram.screen, area.x + cell * width, area.y, 0, diagram.screen.height)
 }
 
 // A symbol at some corner is at 0, 0 in the part of the frame that starts there.
@@ -256,7 +254,6 @@ proof fn cell_is_kept(
   spec area = diagram.placements[element].area
   spec symbol = diagram.symbols[diagram.placements[element].symbol_index]
   spec left = area.x + cell * symbol.width
-  cell_is_inside(diagram, element, cell)
   prove every face in symbol.faces {
     every y in 0..symbol.height {
       every x in 0..symbol.width {
@@ -264,8 +261,6 @@ proof fn cell_is_kept(
           == screen.shows(before, left + x, area.y + y, face.picture.at(x, y))
       }
     }
-  } by {
-    prove is_pixel_kept(screen, before, after, area.x + (cell * symbol.width + x), area.y + y)
   }
 }
 
@@ -276,12 +271,19 @@ proof fn cover_shows_no_state(diagram: Diagram, frame: [u8], element: Int, state
 
   cover_shows_no_cell(diagram, frame, element, 0, state)
   if state is :text(text) {
+    // One wrong cell is enough to fail a field.
     cover_shows_no_cell(diagram, frame, element, 0, cell_state(text, 0))
   }
 }
 
 // Setup saw that each picture has an essential pixel which isn't the cover's, in whichever cell.
-proof fn cover_shows_no_cell(diagram: Diagram, frame: [u8], element: Int, cell: Int, state: State) {
+pub proof fn cover_shows_no_cell(
+  diagram: Diagram,
+  frame: [u8],
+  element: Int,
+  cell: Int,
+  state: State,
+) {
   require 0 <= element < diagram.placements.size
   require 0 <= cell < (diagram.placements[element].cells else 1)
   require is_covered(diagram.screen, frame, diagram.placements[element].area)
@@ -322,8 +324,5 @@ proof fn cover_shows_no_picture(
         unknown_color(left % unknown_period + x, y),
       )
     }
-  } by {
-    prove screen.shows(frame, area.x + (left + x), area.y + y, unknown_color(left + x, y))
-    prove unknown_color(left + x, y) == unknown_color(left % unknown_period + x, y)
   }
 }
