@@ -1,7 +1,7 @@
 # Notes
 
 ## Open questions
-None.
+- Should a margin ever be drawn over a neighbor? The margin's ticket asks for every pixel within the margin, but elements may touch, and there that would break rules 4, 5 and 7: it would spoil a neighbor that had passed, with no alarm, or put shifted squares on one that had failed. The rules win, so a margin goes around every other element's rectangle. The price is that a stray part of a misplaced symbol stays visible if it lands on a neighbor that still passes.
 
 ## Rules that must always hold
 Rules 1 to 7 hold for a text field as they do for a symbol. In rules 5 and 6, each of a font's characters counts as a state, and so does "unused".
@@ -9,12 +9,14 @@ Rules 1 to 7 hold for a text field as they do for a symbol. In rules 5 and 6, ea
 1. A symbol passes only if every one of its essential pixels shows its current state.
 2. A change outside the essential pixels never raises an alarm.
 3. Every symbol is checked on every frame, whatever happened to other symbols or on earlier frames.
-4. A symbol that fails is covered with the unknown pattern, and covering it harms no other symbol.
+4. A symbol that fails is covered with the unknown pattern, and covering it harms no other symbol, whatever the margin.
 5. The unknown pattern is never mistaken for a state.
 6. No diagram is made from a set in which two states look too alike, in place or within 2 pixels, on the background that it's painted on.
 7. After `check` on a frame of the right size, whether it succeeds or fails, each symbol has either passed or is wholly covered. A field has passed only if every cell has, including the unused ones.
 8. No frame passes for two different texts of one field.
 9. A text is never shortened, and no character is replaced. A field that can't show all of its text is drawn as unknown.
+10. A frame gets the same alarms, whatever the margin.
+11. A check changes no pixel that's further than the margin, across or down, from every element that it covers, and never changes a row's padding.
 
 ## Other rules
 - An essential pixel has to match exactly, so dimming or dithering before the check fails it. The unused byte of xrgb8888 and a row's padding are ignored.
@@ -23,7 +25,7 @@ Rules 1 to 7 hold for a text field as they do for a symbol. In rules 5 and 6, ea
 - The same goes for a text that's too long or has a character that the font lacks, whatever the field's pixels are, for a field whose state isn't a text, and for a symbol that's given a text. So no symbol can be made with a picture for a text, a character or "unused".
 - With the wrong number of states, `check` covers every element and then fails, while `draw` fails and changes nothing. If the frame's size is wrong too, that's the error, and nothing is covered.
 - An alarm isn't latched. A symbol passes again on the first frame in which it's right.
-- A symbol is an opaque rectangle, and its cover fills all of it, including any overlay there.
+- A symbol is an opaque rectangle, and its cover fills all of it, including any overlay there. Its margin hides overlays too, and carries on beyond a neighbor that's in the way.
 - A symbol needs at least two states, with one picture each, all of one size. The names of symbols and fonts have to be unique among them all, and elements' names needn't be.
 - A field that names a symbol is refused as missing its font, and any other element that names a font as missing its symbol.
 - States of different symbols are compared for likeness too, whatever their sizes, and even if the layout doesn't use them.
