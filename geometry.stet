@@ -54,7 +54,35 @@ pub fn Rect.intersection(self, other: Rect) -> Rect? {
   Rect(left, top, min(@right(), other.right()) - left, min(@bottom(), other.bottom()) - top)
 }
 
+// What's left when a hole is cut out: the parts above it, to its left, to its right and below it.
+pub fn Rect.without(self, hole: Rect) -> List<Rect> {
+  require @right() <= 65_535, @bottom() <= 65_535
+  claim every part in result { @contains(part) }
+  claim every x: Int, y: Int {
+    (any part in result { part.has(x, y) }) == (@has(x, y) and not hole.has(x, y))
+  }
+
+  cut = @intersection(hole) else return [self]
+  var parts = List<Rect>()
+  if @y < cut.y { parts.push(Rect { ..self, height: cut.y - @y }) }
+  if @x < cut.x { parts.push(Rect { ..cut, x: @x, width: cut.x - @x }) }
+  if cut.right() < @right() {
+    parts.push(Rect { ..cut, x: cut.right(), width: @right() - cut.right() })
+  }
+
+  if cut.bottom() < @bottom() {
+    parts.push(Rect { ..self, y: cut.bottom(), height: @bottom() - cut.bottom() })
+  }
+
+  parts
+}
+
 expect Rect(0, 0, 4, 4).intersection(Rect(-2, 3, 5, 9)) == Rect(0, 3, 3, 1)
 expect not Rect(0, 0, 4, 4).overlaps(Rect(4, 0, 4, 4))
 expect Rect(0, 0, 4, 4).contains(Rect(1, 1, 3, 3))
 expect not Rect(0, 0, 4, 4).contains(Rect(1, 1, 3, 4))
+expect Rect(0, 0, 4, 4).without(Rect(4, 0, 4, 4)) == [Rect(0, 0, 4, 4)]
+expect Rect(0, 0, 4, 4).without(Rect(-1, 0, 9, 4)) == []
+
+expect Rect(0, 0, 4, 4).without(Rect(1, 2, 2, 1))
+  == [Rect(0, 0, 4, 2), Rect(0, 2, 1, 1), Rect(3, 2, 1, 1), Rect(0, 3, 4, 1)]
