@@ -96,6 +96,20 @@ pub spec fn is_covered(screen: Screen, frame: [u8], area: Rect) -> Bool {
   }
 }
 
+// The pixel is no further from the area than the margin, across or down.
+pub spec fn is_near(area: Rect, margin: Int, x: Int, y: Int) -> Bool {
+  -margin <= x - area.x < area.width + margin and -margin <= y - area.y < area.height + margin
+}
+
+// An element's cover takes each pixel of the screen that's near it, and isn't another element's.
+pub spec fn is_under_cover(diagram: Diagram, margin: Int, element: Int, x: Int, y: Int) -> Bool {
+  0 <= element < diagram.placements.size
+    and 0 <= x < diagram.screen.width
+    and 0 <= y < diagram.screen.height
+    and is_near(diagram.placements[element].area, margin, x, y)
+    and every other, placed in diagram.placements { other == element or not placed.area.has(x, y) }
+}
+
 // The byte at this position in a frame belongs to one of the area's pixels.
 pub spec fn is_in_area(screen: Screen, at: Int, area: Rect) -> Bool {
   any y in area.y..area.bottom() {
