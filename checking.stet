@@ -6,13 +6,14 @@
 part proofs/checking
 
 import ./colors { Color, Format, byte_at }
+import ./covers { Margin, cover_parts }
 import ./geometry { Rect }
 import ./layout { CellCount, Diagram, FrameError, check_sizes }
 import ./likeness { differs_from_covers, differs_from_unknown }
 import ./pictures { Picture, unknown_color, unknown_period }
 import ./rules {
-  cell_shows, cell_state, characters_of, has_face, has_picture, is_covered, is_in_area,
-  shows_picture, shows_state,
+  cell_shows, cell_state, characters_of, cover_color, has_face, has_picture, is_area_kept,
+  is_covered, is_near, is_padding_kept, is_pixel_kept, is_under_cover, shows_picture, shows_state,
 }
 import ./screens { Screen }
 import ./signaling { State, numbers_differ }
@@ -35,20 +36,26 @@ type Site { symbol_index: Size, origin: Size, area: Rect, cells: CellCount?, cel
 // A checker remembers nothing about earlier frames, so no verdict can go stale.
 pub type Checker {
   pub readonly diagram: ProofOnly<Diagram>,
+  pub readonly margin: Margin,
   screen: Screen,
   masks: List<List<StateMask>>,
   sites: List<Site>,
-  pattern: List<u8>,
+  // The rectangles that make up each element's cover.
+  covers: List<List<Rect>>,
+  pattern: List<List<u8>>,
 }
   claim @screen == @diagram.screen
   claim is_unknown_strip(@pattern, @screen)
   claim are_sites_of(@sites, @diagram)
+  claim @covers.size == @diagram.placements.size
+    and every element, parts in @covers { are_parts_of(parts, @diagram, @margin, element) }
   claim @masks.size == @diagram.symbols.size
     and every index, symbol in @diagram.symbols { are_masks_of(@masks[index], @screen, symbol) }
 
-pub fn Checker.new(diagram: Diagram) -> Checker {
+// Each cover reaches `margin` pixels past its element, but never onto another element.
+pub fn Checker.new(diagram: Diagram, margin: Margin = 0) -> Checker {
   claim never panics
-  claim result.diagram == diagram
+  claim result.diagram == diagram and result.margin == margin
 
   screen = diagram.screen
   sites = diagram.placements.map(placed => Site {
@@ -60,7 +67,9 @@ pub fn Checker.new(diagram: Diagram) -> Checker {
   })
 
   masks = diagram.symbols.map(symbol => masks_of(screen, symbol))
-  Checker { diagram: proof_only(diagram), screen, masks, sites, pattern: unknown_strip(screen) }
+  covers = List.filled_by(sites.size, element => cover_parts(diagram, margin, element))
+  pattern = List.filled_by(unknown_period, y => unknown_row(screen, y))
+  Checker { diagram: proof_only(diagram), margin, screen, masks, sites, covers, pattern }
 }
 
 fn masks_of(screen: Screen, symbol: Symbol) -> List<StateMask> {
@@ -72,20 +81,16 @@ fn masks_of(screen: Screen, symbol: Symbol) -> List<StateMask> {
   })
 }
 
-// Rows of the screen that are filled with the unknown pattern, up to where it repeats.
-fn unknown_strip(screen: Screen) -> List<u8> {
-  claim is_unknown_strip(result, screen)
+// A row of the unknown pattern, long enough to cross the screen from any column of its squares.
+fn unknown_row(screen: Screen, y: Size) -> List<u8> {
+  claim is_unknown_row(result, screen.format, y, screen.width + unknown_period)
 
-  strip = Screen { ..screen, height: unknown_period }
-  var bytes = strip.new_frame()
-  for y in 0..strip.height {
-    invariant is_unknown_up_to(0, y, bytes, screen)
+  format = screen.format
+  var bytes = List<u8>()
+  for x in 0..screen.width + unknown_period {
+    invariant is_unknown_row(bytes, format, y, x)
 
-    for x in 0..strip.width {
-      invariant is_unknown_up_to(x, y, bytes, screen)
-
-      strip.set_pixel(edit bytes, x, y, unknown_color(x, y))
-    }
+    bytes.extend(format.encode(unknown_color(x, y)).le_bytes()[..format.pixel_bytes])
   }
 
   bytes
@@ -110,7 +115,7 @@ pub fn Checker.check(self, edit frame: [u8], states: [State]) -> List<Alarm> fai
 
   // With the wrong number of states, every symbol is covered, and no other byte changes.
   claim if fails and frame.size == @diagram.screen.frame_size() {
-    covers_first(@diagram, @diagram.placements.size, old frame, frame)
+    covers_just(@diagram, @margin, range_list(0, @diagram.placements.size), old frame, frame)
   }
 
   // Even a caller who ignores a failure shows no symbol that hasn't been checked.
@@ -121,8 +126,10 @@ pub fn Checker.check(self, edit frame: [u8], states: [State]) -> List<Alarm> fai
     }
   }
 
-  // Each symbol that fails is wholly covered, and no other byte of the frame changes.
-  claim if succeeds { covers_just(@diagram, result, old frame, frame) }
+  // Each symbol that fails is wholly covered, with its margin, and no other byte changes.
+  claim if succeeds {
+    covers_just(@diagram, @margin, elements_of(result), old frame, frame)
+  }
 
   // So no cover spoils a symbol that passed.
   claim if succeeds {
@@ -144,12 +151,13 @@ pub fn Checker.check(self, edit frame: [u8], states: [State]) -> List<Alarm> fai
   if frame.size == @screen.frame_size() and states.size != @sites.size { @cover_all(edit frame) }
 
   alarms = @inspect(frame, states)
+  spec failed = elements_of(alarms)
   for index, alarm in alarms {
-    invariant covers_just(@diagram, alarms[..index], old frame, frame)
+    invariant covers_just(@diagram, @margin, failed[..index], old frame, frame)
 
     spec before = frame
-    @cover(edit frame, @sites[alarm.element])
-    proof one_more_cover(@diagram, alarms, index, old frame, before, frame)
+    @cover(edit frame, alarm.element)
+    proof one_more_cover(@diagram, @margin, failed, index, old frame, before, frame)
   }
 
   prove every element, state in states {
@@ -157,7 +165,7 @@ pub fn Checker.check(self, edit frame: [u8], states: [State]) -> List<Alarm> fai
       shows_state(@diagram, frame, element, state)
     }
   } by {
-    covers_spare(@diagram, alarms, old frame, frame, element, state)
+    covers_spare(@diagram, @margin, failed, old frame, frame, element, state)
   }
 
   prove every alarm in alarms {
@@ -273,73 +281,86 @@ inline fn Checker.cell_failure(
 }
 
 fn Checker.cover_all(self, edit frame: [u8]) {
-  proved require frame.size == @screen.frame_size()
-  claim covers_first(@diagram, @sites.size, old frame, frame)
+  spec all = range_list(0, @sites.size)
 
-  for element, site in @sites {
-    invariant covers_first(@diagram, element, old frame, frame)
+  proved require frame.size == @screen.frame_size()
+  claim covers_just(@diagram, @margin, all, old frame, frame)
+
+  for element in 0..@sites.size {
+    invariant covers_just(@diagram, @margin, all[..element], old frame, frame)
 
     spec before = frame
-    @cover(edit frame, site)
-    prove every placed in @diagram.placements[..element] {
-      is_covered(@screen, frame, placed.area)
-    } by {
-      cover_is_kept(@screen, placed.area, site.area, before, frame)
-    }
+    @cover(edit frame, element)
+    proof one_more_cover(@diagram, @margin, all, element, old frame, before, frame)
   }
 }
 
-fn Checker.cover(self, edit frame: [u8], site: Site) {
-  proved require frame.size == @screen.frame_size(), @screen.area().contains(site.area)
-  proved require site.origin == @screen.address(site.area.x, site.area.y)
-  claim is_covered(@screen, frame, site.area)
-  claim differ_only_in(site.area, @screen, old frame, frame)
+fn Checker.cover(self, edit frame: [u8], element: Size) {
+  proved require element < @sites.size, frame.size == @screen.frame_size()
+  claim checkers(@screen, @sites[element].area, @covers[element], old frame, frame)
 
-  (stride, row_size) = (@screen.stride(), site.area.width * @screen.format.pixel_bytes)
-  for y in 0..site.area.height {
-    // The rows above are covered.
-    invariant are_rows_covered(y, @screen, frame, site.area)
+  (area, parts) = (@sites[element].area, @covers[element])
+  for index, part in parts {
+    invariant checkers(@screen, area, parts[..index], old frame, frame)
 
-    // Nothing outside the symbol has been touched.
-    invariant differ_only_in(site.area, @screen, old frame, frame)
+    @cover_part(edit frame, area, part)
+  }
+}
+
+// The squares start at the corner of `area`, which is the element's, wherever the part is.
+fn Checker.cover_part(self, edit frame: [u8], area: Rect, part: Rect) {
+  proved require frame.size == @screen.frame_size(), @screen.area().contains(part)
+  claim checkers_rows(part.height, @screen, area, part, old frame, frame)
+
+  (origin, stride) = (@screen.offset(part.x, part.y), @screen.stride())
+  row_size = part.width * @screen.format.pixel_bytes
+  skipped = (part.x - area.x).floor_mod(unknown_period) * @screen.format.pixel_bytes
+  for y in 0..part.height {
+    invariant checkers_rows(y, @screen, area, part, old frame, frame)
 
     // The row is inside the frame. Without this step, the prover doesn't always find that.
-    prove site.origin + y * stride + row_size <= frame.size by {
-      addresses_rise(@screen, site.area.right(), site.area.y + y, 0, @screen.height)
+    prove origin + y * stride + row_size <= frame.size by {
+      addresses_rise(@screen, part.right(), part.y + y, 0, @screen.height)
     }
 
     spec before = frame
-    pattern_row = @pattern[y % unknown_period * stride..][..row_size]
-    frame[site.origin + y * stride..][..row_size].copy_from(pattern_row)
-    proof one_more_row(y, @screen, @pattern, before, frame, site.area)
+    pattern_row = @pattern[(part.y + y - area.y).floor_mod(unknown_period)]
+    frame[origin + y * stride..][..row_size].copy_from(pattern_row[skipped..][..row_size])
+    proof one_more_row(y, @screen, pattern_row, area, part, old frame, before, frame)
   }
 }
 
-// Each alarm's symbol is covered in `after`, and every byte outside those is as it was.
-spec fn covers_just(diagram: Diagram, alarms: [Alarm], before: [u8], after: [u8]) -> Bool {
-  after.size == before.size
-    and (every alarm in alarms {
-      alarm.element < diagram.placements.size
-        and is_covered(diagram.screen, after, diagram.placements[alarm.element].area)
+spec fn elements_of(alarms: [Alarm]) -> List<Int> { alarms.map(alarm => Int(alarm.element)) }
+
+// In `after`, each of these elements is covered. A pixel that's under any of their covers has the
+// squares of the last one, and every other pixel is as it was. So is each row's padding.
+spec fn covers_just(
+  diagram: Diagram,
+  margin: Int,
+  elements: [Int],
+  before: [u8],
+  after: [u8],
+) -> Bool {
+  screen = diagram.screen
+  is_padding_kept(screen, before, after)
+    and (every element in elements {
+      0 <= element < diagram.placements.size
+        and is_covered(screen, after, diagram.placements[element].area)
     })
-    and every at in 0..after.size {
-      after[at] == before[at] or any alarm in alarms {
-        is_in_area(diagram.screen, at, diagram.placements[alarm.element].area)
+    and (every y in 0..screen.height {
+      every x in 0..screen.width {
+        is_pixel_kept(screen, before, after, x, y)
+          or any element in elements { is_under_cover(diagram, margin, element, x, y) }
       }
-    }
-}
-
-// The first `count` elements are covered in `after`, and every byte outside those is as it was.
-spec fn covers_first(diagram: Diagram, count: Int, before: [u8], after: [u8]) -> Bool {
-  require 0 <= count <= diagram.placements.size
-
-  after.size == before.size
-    and (every element in 0..count {
-      is_covered(diagram.screen, after, diagram.placements[element].area)
     })
-    and every at in 0..after.size {
-      after[at] == before[at] or any element in 0..count {
-        is_in_area(diagram.screen, at, diagram.placements[element].area)
+    and every index, element in elements {
+      every x: Int, y: Int {
+        if is_under_cover(diagram, margin, element, x, y) {
+          screen.shows(after, x, y, cover_color(diagram.placements[element].area, x, y))
+            or any later in index + 1..elements.size {
+              is_under_cover(diagram, margin, elements[later], x, y)
+            }
+        }
       }
     }
 }

@@ -2,6 +2,7 @@
 // knows nothing of masks.
 
 import unicode
+import ./colors { Color, byte_at }
 import ./geometry { Rect }
 import ./layout { Diagram }
 import ./likeness { differing_pixel_exists }
@@ -110,10 +111,30 @@ pub spec fn is_under_cover(diagram: Diagram, margin: Int, element: Int, x: Int, 
     and every other, placed in diagram.placements { other == element or not placed.area.has(x, y) }
 }
 
-// The byte at this position in a frame belongs to one of the area's pixels.
-pub spec fn is_in_area(screen: Screen, at: Int, area: Rect) -> Bool {
-  any y in area.y..area.bottom() {
-    screen.address(area.x, y) <= at < screen.address(area.right(), y)
+// The squares over an element carry on outward in every direction.
+pub spec fn cover_color(area: Rect, x: Int, y: Int) -> Color {
+  unknown_color((x - area.x).floor_mod(8), (y - area.y).floor_mod(8))
+}
+
+// The two frames have the same bytes for a pixel.
+pub spec fn is_pixel_kept(screen: Screen, before: [u8], after: [u8], x: Int, y: Int) -> Bool {
+  every at in screen.address(x, y)..screen.address(x, y) + screen.format.pixel_bytes {
+    byte_at(after, at) == byte_at(before, at)
+  }
+}
+
+pub spec fn is_area_kept(screen: Screen, before: [u8], after: [u8], area: Rect) -> Bool {
+  every y in 0..area.height {
+    every x in 0..area.width { is_pixel_kept(screen, before, after, area.x + x, area.y + y) }
+  }
+}
+
+// The two frames have the same size, and the same bytes between the end of each row and the next.
+pub spec fn is_padding_kept(screen: Screen, before: [u8], after: [u8]) -> Bool {
+  after.size == before.size and every y in 0..screen.height {
+    every at in screen.address(screen.width, y)..screen.address(0, y + 1) {
+      byte_at(after, at) == byte_at(before, at)
+    }
   }
 }
 

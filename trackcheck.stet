@@ -7,6 +7,7 @@ pub module
 
 import ./checking
 import ./colors
+import ./covers
 import ./geometry
 import ./layout
 import ./lettering
@@ -54,6 +55,7 @@ pub type FrameError = layout.FrameError
 
 pub type Painter = painting.Painter
 pub type Checker = checking.Checker
+pub type Margin = covers.Margin
 pub type Alarm = checking.Alarm
 pub type Reason = checking.Reason
 

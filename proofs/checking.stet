@@ -14,6 +14,12 @@ spec fn are_sites_of(sites: [Site], diagram: Diagram) -> Bool {
   }
 }
 
+spec fn are_parts_of(parts: [Rect], diagram: Diagram, margin: Int, element: Int) -> Bool {
+  (every part in parts { diagram.screen.area().contains(part) }) and every x: Int, y: Int {
+    (any part in parts { part.has(x, y) }) == is_under_cover(diagram, margin, element, x, y)
+  }
+}
+
 spec fn are_masks_of(masks: [StateMask], screen: Screen, symbol: Symbol) -> Bool {
   masks.size == symbol.faces.size and every index, face in symbol.faces {
     masks[index].state_number == face.state.number()
@@ -50,15 +56,15 @@ proof fn corner_moves(
     == shows_picture(screen, frame, left, top, symbol, picture)
 }
 
-spec fn is_unknown_strip(bytes: [u8], screen: Screen) -> Bool {
-  is_unknown_up_to(0, unknown_period, bytes, screen)
+spec fn is_unknown_strip(rows: [List<u8>], screen: Screen) -> Bool {
+  rows.size == unknown_period and every y, row in rows {
+    is_unknown_row(row, screen.format, y, screen.width + unknown_period)
+  }
 }
 
-spec fn is_unknown_up_to(column: Int, row: Int, bytes: [u8], screen: Screen) -> Bool {
-  bytes.size == unknown_period * screen.stride() and every y in 0..unknown_period {
-    every x in 0..screen.width {
-      if y < row or (y == row and x < column) { screen.shows(bytes, x, y, unknown_color(x, y)) }
-    }
+spec fn is_unknown_row(bytes: [u8], format: Format, y: Int, width: Int) -> Bool {
+  bytes.size == width * format.pixel_bytes and every x in 0..width {
+    format.stores(bytes, x * format.pixel_bytes, unknown_color(x, y))
   }
 }
 
@@ -71,154 +77,100 @@ proof fn addresses_rise(screen: Screen, x: Int, y: Int, later_x: Int, later_y: I
   claim screen.address(x + 1, y) == screen.address(x, y) + screen.format.pixel_bytes
 }
 
-spec fn are_rows_covered(count: Int, screen: Screen, frame: [u8], area: Rect) -> Bool {
-  every y in 0..area.height {
-    every x in 0..area.width {
-      if y < count {
-        screen.shows(frame, area.x + x, area.y + y, unknown_color(x, y))
+// In `after`, the parts have the squares that start at the area's corner, and nothing else changed.
+spec fn checkers(screen: Screen, area: Rect, parts: [Rect], before: [u8], after: [u8]) -> Bool {
+  is_padding_kept(screen, before, after) and every y in 0..screen.height {
+    every x in 0..screen.width {
+      if any part in parts { part.has(x, y) } {
+        screen.shows(after, x, y, cover_color(area, x, y))
+      } else {
+        is_pixel_kept(screen, before, after, x, y)
       }
     }
   }
 }
 
-spec fn differ_only_in(area: Rect, screen: Screen, before: [u8], after: [u8]) -> Bool {
-  after.size == before.size
-    and every at in 0..after.size { after[at] == before[at] or is_in_area(screen, at, area) }
+// The same, for the first `count` rows of one part.
+spec fn checkers_rows(
+  count: Int,
+  screen: Screen,
+  area: Rect,
+  part: Rect,
+  before: [u8],
+  after: [u8],
+) -> Bool {
+  is_padding_kept(screen, before, after) and every y in 0..screen.height {
+    every x in 0..screen.width {
+      if part.has(x, y) and y < part.y + count {
+        screen.shows(after, x, y, cover_color(area, x, y))
+      } else {
+        is_pixel_kept(screen, before, after, x, y)
+      }
+    }
+  }
 }
 
-// Copying a row of the strip covers that row of the area, and leaves the rows above it covered.
+// Copying from a row of the strip covers one row of the part, and touches nothing else.
 proof fn one_more_row(
   row: Int,
   screen: Screen,
-  pattern: [u8],
+  pattern_row: [u8],
+  area: Rect,
+  part: Rect,
+  first: [u8],
   before: [u8],
   after: [u8],
-  area: Rect,
 ) {
-  spec start = screen.address(area.x, area.y + row)
-  spec source = screen.address(0, row % unknown_period)
-  spec size = area.width * screen.format.pixel_bytes
+  spec start = screen.address(part.x, part.y + row)
+  spec source = (part.x - area.x).floor_mod(unknown_period) * screen.format.pixel_bytes
+  spec size = part.width * screen.format.pixel_bytes
+  spec pattern_y = (part.y + row - area.y).floor_mod(unknown_period)
 
-  require 0 <= row < area.height, screen.area().contains(area), is_unknown_strip(pattern, screen)
-  require are_rows_covered(row, screen, before, area)
+  require 0 <= row < part.height, screen.area().contains(part)
+  require is_unknown_row(pattern_row, screen.format, pattern_y, screen.width + unknown_period)
+  require checkers_rows(row, screen, area, part, first, before)
   require after.size == before.size, 0 <= start, start + size <= after.size
   require every at in 0..after.size {
     after[at]
-      == if start <= at < start + size { byte_at(pattern, source + at - start) } else { before[at] }
+      == if start <= at < start + size {
+        byte_at(pattern_row, source + at - start)
+      } else {
+        before[at]
+      }
   }
 
-  claim are_rows_covered(row + 1, screen, after, area)
-  claim differ_only_in(area, screen, before, after)
-
-  prove every y in 0..row {
-    every x in 0..area.width {
-      screen.shows(after, area.x + x, area.y + y, unknown_color(x, y))
-    }
-  } by {
-    addresses_rise(screen, area.x + x + 1, area.y + y, area.x, area.y + row)
-  }
-
-  prove every x in 0..area.width {
-    screen.shows(after, area.x + x, area.y + row, unknown_color(x, row))
-  }
+  claim checkers_rows(row + 1, screen, area, part, first, after)
 }
 
-// A pixel that's outside an area shares no byte with it.
-proof fn bytes_are_apart(screen: Screen, area: Rect, x: Int, y: Int) {
-  require screen.area().contains(area), 0 <= x < screen.width, not area.has(x, y)
-  claim every at in screen.address(x, y)..screen.address(x, y) + screen.format.pixel_bytes {
-    not is_in_area(screen, at, area)
-  }
-
-  prove every row in area.y..area.bottom() {
-    screen.address(x, y) + screen.format.pixel_bytes <= screen.address(area.x, row)
-      or screen.address(area.right(), row) <= screen.address(x, y)
-  }
-}
-
-// The two frames have the same bytes for a pixel.
-spec fn is_pixel_kept(screen: Screen, before: [u8], after: [u8], x: Int, y: Int) -> Bool {
-  every at in screen.address(x, y)..screen.address(x, y) + screen.format.pixel_bytes {
-    byte_at(after, at) == byte_at(before, at)
-  }
-}
-
-// Symbols don't overlap, so covering the next one leaves the earlier covers whole.
+// No cover takes in another element, so the next one leaves the earlier elements covered.
 proof fn one_more_cover(
   diagram: Diagram,
-  alarms: [Alarm],
+  margin: Int,
+  elements: [Int],
   index: Int,
   first: [u8],
   before: [u8],
   after: [u8],
 ) {
-  require 0 <= index < alarms.size, alarms[index].element < diagram.placements.size
-  require covers_just(diagram, alarms[..index], first, before)
-  require is_covered(diagram.screen, after, diagram.placements[alarms[index].element].area)
-  require differ_only_in(
-    diagram.placements[alarms[index].element].area,
-    diagram.screen,
-    before,
-    after,
-  )
-  claim covers_just(diagram, alarms[..index + 1], first, after)
-
-  prove every alarm in alarms[..index] {
-    is_covered(diagram.screen, after, diagram.placements[alarm.element].area)
-  } by {
-    if alarm.element != alarms[index].element {
-      cover_is_kept(
-        diagram.screen,
-        diagram.placements[alarm.element].area,
-        diagram.placements[alarms[index].element].area,
-        before,
-        after,
-      )
-    }
-  }
-}
-
-proof fn cover_is_kept(screen: Screen, area: Rect, other: Rect, before: [u8], after: [u8]) {
-  require screen.area().contains(area), screen.area().contains(other), not area.overlaps(other)
-  require is_covered(screen, before, area), differ_only_in(other, screen, before, after)
-  claim is_covered(screen, after, area)
-
-  prove every y in 0..area.height {
-    every x in 0..area.width {
-      screen.shows(after, area.x + x, area.y + y, unknown_color(x, y))
-    }
-  } by {
-    bytes_are_apart(screen, other, area.x + x, area.y + y)
-  }
+  require 0 <= index < elements.size
+  require covers_just(diagram, margin, elements[..index], first, before)
+  claim covers_just(diagram, margin, elements[..index + 1], first, after)
 }
 
 // An element with no alarm looks after the covers as it did before.
 proof fn covers_spare(
   diagram: Diagram,
-  alarms: [Alarm],
+  margin: Int,
+  failed: [Int],
   before: [u8],
   after: [u8],
   element: Int,
   state: State,
 ) {
-  require 0 <= element < diagram.placements.size, covers_just(diagram, alarms, before, after)
-  require every alarm in alarms { alarm.element != element }
+  require 0 <= element < diagram.placements.size,
+    covers_just(diagram, margin, failed, before, after)
+  require every other in failed { other != element }
   claim shows_state(diagram, after, element, state) == shows_state(diagram, before, element, state)
-
-  spec screen = diagram.screen
-  spec area = diagram.placements[element].area
-  prove every y in 0..area.height {
-    every x in 0..area.width { is_pixel_kept(screen, before, after, area.x + x, area.y + y) }
-  } by {
-    prove every alarm in alarms {
-      every at in screen.address(area.x + x, area.y + y)
-          ..screen.address(area.x + x, area.y + y) + screen.format.pixel_bytes {
-        not is_in_area(screen, at, diagram.placements[alarm.element].area)
-      }
-    } by {
-      bytes_are_apart(screen, diagram.placements[alarm.element].area, area.x + x, area.y + y)
-    }
-  }
 
   prove every cell in 0..(diagram.placements[element].cells else 1) {
     every shown: State {
@@ -227,12 +179,6 @@ proof fn covers_spare(
     }
   } by {
     cell_is_kept(diagram, before, after, element, cell, shown)
-  }
-}
-
-spec fn is_area_kept(screen: Screen, before: [u8], after: [u8], area: Rect) -> Bool {
-  every y in 0..area.height {
-    every x in 0..area.width { is_pixel_kept(screen, before, after, area.x + x, area.y + y) }
   }
 }
 
