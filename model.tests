@@ -70,18 +70,49 @@ pub fn passes(screen: Screen, frame: [u8], element: Element, symbol: Symbol, sta
   true
 }
 
-pub fn cover(screen: Screen, edit frame: [u8], element: Element, symbol: Symbol) {
-  for cell in 0..(element.cells else 1) {
-    left = cell * symbol.width
-    for at in 0..symbol.width * symbol.height {
-      start = address(screen, element.x + left + at % symbol.width, element.y + at / symbol.width)
-      for k, byte in stored(screen.format, pattern(symbol, at, left % 8)) {
-        frame[start + k] = byte
-      }
+// Covers the elements at these positions in the layout. No margin is drawn on another element.
+pub fn cover(
+  screen: Screen,
+  edit frame: [u8],
+  elements: [Element],
+  symbols: [Symbol],
+  failed: [Size],
+  margin: Int,
+) {
+  var owners = List<Size?>.filled(screen.width * screen.height, none)
+  for index, element in elements {
+    for (x, y) in pixels_near(screen, element, symbol_of(element, symbols), 0) {
+      owners[y * screen.width + x] = index
+    }
+  }
 
+  for index in failed {
+    element = elements[index]
+    for (x, y) in pixels_near(screen, element, symbol_of(element, symbols), margin) {
+      if owners[y * screen.width + x] is some(owner) and owner != index { continue }
+      is_magenta = ((x - element.x).floor_div(4) + (y - element.y).floor_div(4)) % 2 == 0
+      color = Color { red: 255, green: if is_magenta { 0 } else { 255 }, blue: 255 }
+      start = address(screen, x, y)
+      for k, byte in stored(screen.format, color) { frame[start + k] = byte }
       if screen.format is :xrgb8888 { frame[start + 3] = 0 }
     }
   }
+}
+
+pub fn symbol_of(element: Element, symbols: [Symbol]) -> read Symbol {
+  symbols.first_where(symbol => symbol.name == element.symbol) else panic("no such symbol")
+}
+
+// The screen's pixels that are in an element, or within a margin of it.
+fn pixels_near(screen: Screen, element: Element, symbol: Symbol, margin: Int) -> List<(Int, Int)> {
+  var pixels = List<(Int, Int)>()
+  for y in element.y - margin..element.y + symbol.height + margin {
+    for x in element.x - margin..element.x + (element.cells else 1) * symbol.width + margin {
+      if 0 <= x < screen.width and 0 <= y < screen.height { pixels.push((x, y)) }
+    }
+  }
+
+  pixels
 }
 
 fn differ_enough(format: Format, rule: Distinctness, pairs: [(Color, Color)]) -> Bool {

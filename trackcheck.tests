@@ -1,7 +1,7 @@
 // Compares the whole package with the model, on random symbols, layouts, states and faults.
 
 import random { Rng }
-import ./model
+import ./model { symbol_of }
 import ./pictures { unknown_color }
 
 // These include the unknown pattern's colors, and some that only just differ.
@@ -216,25 +216,47 @@ fn acceptable_symbols(edit rng: Rng, format: Format) -> List<Symbol> {
   }
 }
 
-fn symbol_of(element: Element, symbols: [Symbol]) -> read Symbol {
-  symbols.first_where(symbol => symbol.name == element.symbol) else panic("no such symbol")
+// Each frame is checked with no margin, and with another.
+fn random_checkers(edit rng: Rng, diagram: Diagram) -> List<Checker> {
+  [Checker(diagram), Checker(diagram, margin: 1 + rng.below(16))]
 }
 
-// Checks a frame, expects the model's alarms and covers, and returns how many symbols failed.
+// Gives each checker the same frame, and expects the model's alarms and covers. Leaves the frame as
+// one of them did, and returns how many symbols failed.
 fn check_beside_model(
+  diagram: Diagram,
+  checkers: [Checker],
+  elements: [Element],
+  edit frame: [u8],
+  states: [State],
+) -> Size {
+  var failed = List<Size>()
+  for index, element in elements {
+    symbol = symbol_of(element, diagram.symbols)
+    if not model.passes(diagram.screen, frame, element, symbol, states[index]) {
+      failed.push(index)
+    }
+  }
+
+  unchecked = copy frame
+  for checker in checkers {
+    frame.copy_from(unchecked)
+    expect_failures(diagram, checker, elements, edit frame, states, failed)
+  }
+
+  failed.size
+}
+
+fn expect_failures(
   diagram: Diagram,
   checker: Checker,
   elements: [Element],
   edit frame: [u8],
   states: [State],
-) -> Size {
-  var failed = List<Size>(), covered = copy frame
-  for index, element in elements {
-    symbol = symbol_of(element, diagram.symbols)
-    if model.passes(diagram.screen, frame, element, symbol, states[index]) { continue }
-    failed.push(index)
-    model.cover(diagram.screen, edit covered, element, symbol)
-  }
+  failed: [Size],
+) {
+  var covered = copy frame
+  model.cover(diagram.screen, edit covered, elements, diagram.symbols, failed, checker.margin)
 
   alarms = checker.check(edit frame, states)
   expect alarms.map(alarm => alarm.element) == failed
@@ -251,8 +273,6 @@ fn check_beside_model(
     still_failing = checker.inspect(frame, List.filled(elements.size, state))
     expect Set.of(still_failing.map(alarm => alarm.element)).has_all(Set.of(failed))
   }
-
-  failed.size
 }
 
 test "faulty frames get the model's alarms and covers" (seed: u64, format: Format, padding: u8) {
@@ -261,15 +281,15 @@ test "faulty frames get the model's alarms and covers" (seed: u64, format: Forma
   symbols = acceptable_symbols(edit rng, format)
   elements = random_layout(edit rng, screen, symbols)
   diagram = Diagram(screen, symbols, elements, lenient)
-  (painter, checker) = (Painter(diagram), Checker(diagram))
+  (painter, checkers) = (Painter(diagram), random_checkers(edit rng, diagram))
 
   var display = SimulatedScreen(screen)
   for _ in 0..6 {
     states = elements.map(_ => some_states[rng.below(if rng.chance(0.8) { 2 } else { 4 })])
     painter.draw(edit display.frame, states)
-    expect checker.inspect(display.frame, states).all(alarm => alarm.reason == :no_picture)
+    expect checkers[0].inspect(display.frame, states).all(alarm => alarm.reason == :no_picture)
     for _ in 0..rng.below(6) { display.inject(random_fault(edit rng, screen)) }
-    _ = check_beside_model(diagram, checker, elements, edit display.frame, states)
+    _ = check_beside_model(diagram, checkers, elements, edit display.frame, states)
     display.present()
   }
 }
@@ -284,7 +304,7 @@ fn run_beside_model(
 ) -> (Size, Size) {
   elements = random_layout(edit rng, screen, symbols)
   diagram = Diagram(screen, symbols, elements, lenient)
-  (painter, checker) = (Painter(diagram), Checker(diagram))
+  (painter, checkers) = (Painter(diagram), random_checkers(edit rng, diagram))
   drawn = elements.map(element => random_state(edit rng, symbol_of(element, symbols)))
   latest = List.filled_by(elements.size, index => {
     symbol = symbol_of(elements[index], symbols)
@@ -293,12 +313,12 @@ fn run_beside_model(
 
   var display = SimulatedScreen(screen)
   painter.draw(edit display.frame, drawn)
-  expect checker.inspect(display.frame, drawn) == []
+  expect checkers[0].inspect(display.frame, drawn) == []
   for _ in 0..fault_count { display.inject(random_fault(edit rng, screen)) }
-  faulty = check_beside_model(diagram, checker, elements, edit display.frame, drawn)
+  faulty = check_beside_model(diagram, checkers, elements, edit display.frame, drawn)
 
   painter.draw(edit display.frame, drawn)
-  (faulty, check_beside_model(diagram, checker, elements, edit display.frame, latest))
+  (faulty, check_beside_model(diagram, checkers, elements, edit display.frame, latest))
 }
 
 fn random_state(edit rng: Rng, symbol: Symbol) -> State {
@@ -362,12 +382,10 @@ test "one wrong pixel fails a standard symbol exactly if the model calls it esse
   }
 }
 
-fn all_covered(diagram: Diagram, elements: [Element], frame: [u8]) -> List<u8> {
+fn all_covered(diagram: Diagram, elements: [Element], frame: [u8], margin: Int = 0) -> List<u8> {
   var covered = copy frame
-  for element in elements {
-    model.cover(diagram.screen, edit covered, element, symbol_of(element, diagram.symbols))
-  }
-
+  all = List.filled_by(elements.size, index => Size(index))
+  model.cover(diagram.screen, edit covered, elements, diagram.symbols, all, margin)
   covered
 }
 
@@ -383,11 +401,48 @@ test "any wrong number of states covers every symbol, and changes no other byte"
   diagram = Diagram(screen, symbols, elements, lenient)
   count = if rng.chance(0.5) { rng.below(elements.size) } else { elements.size + 1 + rng.below(3) }
 
-  var frame = List.filled_by(screen.frame_size(), _ => u8(rng.below(256)))
-  covered = all_covered(diagram, elements, frame)
+  noise = List.filled_by(screen.frame_size(), _ => u8(rng.below(256)))
   states = List.filled(count, some_states[0])
-  expect Checker(diagram).check(edit frame, states) fails :wrong_state_count(_, _)
-  expect frame == covered
+  for checker in random_checkers(edit rng, diagram) {
+    var frame = copy noise
+    expect checker.check(edit frame, states) fails :wrong_state_count(_, _)
+    expect frame == all_covered(diagram, elements, noise, checker.margin)
+  }
+}
+
+// The layouts above are packed in rows, which leaves little room for a margin.
+fn scattered_layout(edit rng: Rng, screen: Screen, symbols: [Symbol]) -> List<Element> {
+  var elements = List<Element>(), areas = List<Rect>()
+  for _ in 0..1 + rng.below(20) {
+    symbol = symbols[rng.below(symbols.size)]
+    x = rng.below(screen.width - symbol.width + 1)
+    y = rng.below(screen.height - symbol.height + 1)
+    area = Rect(x, y, symbol.width, symbol.height)
+    if areas.any(other => other.overlaps(area)) { continue }
+    areas.push(area)
+    elements.push(Element { name: "{x},{y}", symbol: symbol.name, x, y })
+  }
+
+  elements
+}
+
+test "scattered symbols get the model's covers, with every margin" (
+  seed: u64,
+  format: Format,
+  padding: u8,
+) {
+  set_time_limit(120s)
+  var rng = random.new(seed)
+  screen = Screen { width: 20 + rng.below(40), height: 6 + rng.below(40), format, padding }
+  symbols = acceptable_symbols(edit rng, format)
+  elements = scattered_layout(edit rng, screen, symbols)
+  diagram = Diagram(screen, symbols, elements, lenient)
+  checkers = List.filled_by(17, margin => Checker(diagram, margin: margin))
+
+  var frame = List.filled_by(screen.frame_size(), _ => u8(rng.below(256)))
+  Painter(diagram).draw(edit frame, elements.map(_ => some_states[0]))
+  states = elements.map(_ => some_states[[0, 0, 1, 3][rng.below(4)]])
+  _ = check_beside_model(diagram, checkers, elements, edit frame, states)
 }
 
 const track_and_signal: List<Element> = [
@@ -482,16 +537,16 @@ test "faulty frames with fields get the model's alarms and covers" (
   symbols = [symbol, fonts[0].symbol, fonts[1].symbol]
   elements = random_layout(edit rng, screen, symbols)
   diagram = Diagram(screen, [symbol], elements, lenient, fonts)
-  (painter, checker) = (Painter(diagram), Checker(diagram))
+  (painter, checkers) = (Painter(diagram), random_checkers(edit rng, diagram))
 
   var display = SimulatedScreen(screen)
   for _ in 0..3 {
     states =
       elements.map(element => random_text_or_state(edit rng, element, symbol_of(element, symbols)))
     painter.draw(edit display.frame, states)
-    expect checker.inspect(display.frame, states).all(alarm => alarm.reason == :no_picture)
+    expect checkers[0].inspect(display.frame, states).all(alarm => alarm.reason == :no_picture)
     for _ in 0..rng.below(8) { display.inject(random_fault(edit rng, screen)) }
-    _ = check_beside_model(diagram, checker, elements, edit display.frame, states)
+    _ = check_beside_model(diagram, checkers, elements, edit display.frame, states)
     display.present()
   }
 }
