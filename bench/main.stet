@@ -58,12 +58,14 @@ fn measure(kind: Str, screen: Screen, fonts: [Font], elements: [Element], take s
     "{screen.width} by {screen.height}, {elements.size} {kind}, set up in {setup.ms()} ms"
   )
 
+  wide = Checker(diagram, margin: 16)
   states = timing.inputs([shown])
   var drawn = screen.new_frame(), never_drawn = screen.new_frame()
   report = timing.run((edit bench) => {
     bench.time("draw", states, current => painter.draw(edit drawn, current))
     bench.time("check, all pass", states, current => checker.check(edit drawn, current))
     bench.time("check, all fail", states, current => checker.check(edit never_drawn, current))
+    bench.time("the same, margin 16", states, current => wide.check(edit never_drawn, current))
   })
 
   Console.print(report.text())
