@@ -131,11 +131,25 @@ pub fn Checker.check(self, edit frame: [u8], states: [State]) -> List<Alarm> fai
     covers_just(@diagram, @margin, elements_of(result), old frame, frame)
   }
 
-  // So no cover spoils a symbol that passed.
+  // So a check changes no padding, and no pixel that's beyond the margin of all that it covers.
+  claim if frame.size == @diagram.screen.frame_size() {
+    is_padding_kept(@diagram.screen, old frame, frame) and every y in 0..@diagram.screen.height {
+      every x in 0..@diagram.screen.width {
+        is_pixel_kept(@diagram.screen, old frame, frame, x, y)
+          or any element, placed in @diagram.placements {
+            is_near(placed.area, @margin, x, y)
+              and (fails or not shows_state(@diagram, old frame, element, states[element]))
+          }
+      }
+    }
+  }
+
+  // No cover touches any pixel of a symbol that passed, so it still passes.
   claim if succeeds {
     every element, state in states {
       if shows_state(@diagram, old frame, element, state) {
-        shows_state(@diagram, frame, element, state)
+        is_area_kept(@diagram.screen, old frame, frame, @diagram.placements[element].area)
+          and shows_state(@diagram, frame, element, state)
       }
     }
   }
@@ -157,12 +171,22 @@ pub fn Checker.check(self, edit frame: [u8], states: [State]) -> List<Alarm> fai
 
     spec before = frame
     @cover(edit frame, alarm.element)
-    proof one_more_cover(@diagram, @margin, failed, index, old frame, before, frame)
+    proof one_more_cover(
+      @diagram,
+      @margin,
+      failed,
+      index,
+      @covers[alarm.element],
+      old frame,
+      before,
+      frame,
+    )
   }
 
   prove every element, state in states {
     if shows_state(@diagram, old frame, element, state) {
-      shows_state(@diagram, frame, element, state)
+      is_area_kept(@diagram.screen, old frame, frame, @diagram.placements[element].area)
+        and shows_state(@diagram, frame, element, state)
     }
   } by {
     covers_spare(@diagram, @margin, failed, old frame, frame, element, state)
@@ -291,7 +315,16 @@ fn Checker.cover_all(self, edit frame: [u8]) {
 
     spec before = frame
     @cover(edit frame, element)
-    proof one_more_cover(@diagram, @margin, all, element, old frame, before, frame)
+    proof one_more_cover(
+      @diagram,
+      @margin,
+      all,
+      element,
+      @covers[element],
+      old frame,
+      before,
+      frame,
+    )
   }
 }
 
@@ -387,4 +420,29 @@ spec fn lists_failures(
         or any alarm in alarms { alarm.element == element }
     })
     and every index in 1..alarms.size { alarms[index - 1].element < alarms[index].element }
+}
+
+// `check` and `inspect` both claim `lists_failures`, which has no margin in it, and only one list
+// meets it. So a frame gets the same alarms, whatever the margin.
+pub proof fn alarms_ignore_margin(
+  diagram: Diagram,
+  a: [Alarm],
+  b: [Alarm],
+  count: Int,
+  frame: [u8],
+  states: [State],
+) {
+  require 0 <= count
+  require lists_failures(diagram, a, count, frame, states)
+  require lists_failures(diagram, b, count, frame, states)
+  decreases count
+  claim a == b
+
+  if count > 0 {
+    if shows_state(diagram, frame, count - 1, states[count - 1]) {
+      alarms_ignore_margin(diagram, a, b, count - 1, frame, states)
+    } else {
+      alarms_ignore_margin(diagram, a[..a.size - 1], b[..b.size - 1], count - 1, frame, states)
+    }
+  }
 }

@@ -28,10 +28,44 @@ pub fn cover_parts(diagram: Diagram, margin: Margin, element: Size) -> List<Rect
   // pass for a state, since setup compared the states only with their own cover.
   var parts: List<Rect> = [reach]
   for other, placed in diagram.placements {
-    if other != element and placed.area.overlaps(reach) {
-      parts = parts.flat_map(part => part.without(placed.area))
+    invariant every part in parts { reach.contains(part) }
+    invariant every x: Int, y: Int {
+      (any part in parts { part.has(x, y) })
+        == (reach.has(x, y) and every done in 0..other {
+          done == element or not diagram.placements[done].area.has(x, y)
+        })
     }
+
+    if other != element and placed.area.overlaps(reach) { parts = cut_out(placed.area, parts) }
   }
 
   parts
+}
+
+fn cut_out(hole: Rect, parts: [Rect]) -> List<Rect> {
+  proved require every part in parts { part.right() <= 65_535 and part.bottom() <= 65_535 }
+  claim every piece in result {
+    any part in parts { part.contains(piece) }
+  }
+
+  claim every x: Int, y: Int {
+    (any piece in result { piece.has(x, y) })
+      == (not hole.has(x, y) and any part in parts { part.has(x, y) })
+  }
+
+  var pieces = List<Rect>()
+  for index, part in parts {
+    invariant every piece in pieces {
+      any done in parts { done.contains(piece) }
+    }
+
+    invariant every x: Int, y: Int {
+      (any piece in pieces { piece.has(x, y) })
+        == (not hole.has(x, y) and any done in 0..index { parts[done].has(x, y) })
+    }
+
+    pieces.append(part.without(hole))
+  }
+
+  pieces
 }

@@ -140,6 +140,34 @@ proof fn one_more_row(
   }
 
   claim checkers_rows(row + 1, screen, area, part, first, after)
+
+  prove every x in 0..part.width {
+    screen.shows(after, part.x + x, part.y + row, cover_color(area, part.x + x, part.y + row))
+  } by {
+    spec column = (part.x - area.x).floor_mod(unknown_period) + x
+    prove screen.format.stores(
+      pattern_row,
+      column * screen.format.pixel_bytes,
+      unknown_color(column, pattern_y),
+    )
+    prove unknown_color(column, pattern_y) == cover_color(area, part.x + x, part.y + row)
+  }
+
+  prove every y in 0..screen.height {
+    every x in 0..screen.width {
+      if not (part.has(x, y) and y == part.y + row) { is_pixel_kept(screen, before, after, x, y) }
+    }
+  } by {
+    addresses_rise(screen, x + 1, y, part.x, part.y + row)
+    addresses_rise(screen, part.right(), part.y + row, x, y)
+  }
+
+  prove every y in 0..screen.height {
+    screen.address(0, y + 1) <= start or start + size <= screen.address(screen.width, y)
+  } by {
+    addresses_rise(screen, 0, y + 1, part.x, part.y + row)
+    addresses_rise(screen, part.right(), part.y + row, screen.width, y)
+  }
 }
 
 // No cover takes in another element, so the next one leaves the earlier elements covered.
@@ -148,11 +176,14 @@ proof fn one_more_cover(
   margin: Int,
   elements: [Int],
   index: Int,
+  parts: [Rect],
   first: [u8],
   before: [u8],
   after: [u8],
 ) {
-  require 0 <= index < elements.size
+  require 0 <= index < elements.size, 0 <= elements[index] < diagram.placements.size, margin >= 0
+  require are_parts_of(parts, diagram, margin, elements[index])
+  require checkers(diagram.screen, diagram.placements[elements[index]].area, parts, before, after)
   require covers_just(diagram, margin, elements[..index], first, before)
   claim covers_just(diagram, margin, elements[..index + 1], first, after)
 }
@@ -170,6 +201,7 @@ proof fn covers_spare(
   require 0 <= element < diagram.placements.size,
     covers_just(diagram, margin, failed, before, after)
   require every other in failed { other != element }
+  claim is_area_kept(diagram.screen, before, after, diagram.placements[element].area)
   claim shows_state(diagram, after, element, state) == shows_state(diagram, before, element, state)
 
   prove every cell in 0..(diagram.placements[element].cells else 1) {
