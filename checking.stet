@@ -88,8 +88,6 @@ fn unknown_row(screen: Screen, y: Size) -> List<u8> {
   format = screen.format
   var bytes = List<u8>()
   for x in 0..screen.width + unknown_period {
-    invariant is_unknown_row(bytes, format, y, x)
-
     bytes.extend(format.encode(unknown_color(x, y)).le_bytes()[..format.pixel_bytes])
   }
 
@@ -349,6 +347,7 @@ fn Checker.cover_part(self, edit frame: [u8], area: Rect, part: Rect) {
   row_size = part.width * @screen.format.pixel_bytes
   skipped = (part.x - area.x).floor_mod(unknown_period) * @screen.format.pixel_bytes
   for y in 0..part.height {
+    // The rows above are covered, and nothing else has been touched.
     invariant checkers_rows(y, @screen, area, part, old frame, frame)
 
     // The row is inside the frame. Without this step, the prover doesn't always find that.

@@ -28,7 +28,6 @@ pub fn cover_parts(diagram: Diagram, margin: Margin, element: Size) -> List<Rect
   // pass for a state, since setup compared the states only with their own cover.
   var parts: List<Rect> = [reach]
   for other, placed in diagram.placements {
-    invariant every part in parts { reach.contains(part) }
     invariant every x: Int, y: Int {
       (any part in parts { part.has(x, y) })
         == (reach.has(x, y) and every done in 0..other {
@@ -54,18 +53,7 @@ fn cut_out(hole: Rect, parts: [Rect]) -> List<Rect> {
   }
 
   var pieces = List<Rect>()
-  for index, part in parts {
-    invariant every piece in pieces {
-      any done in parts { done.contains(piece) }
-    }
-
-    invariant every x: Int, y: Int {
-      (any piece in pieces { piece.has(x, y) })
-        == (not hole.has(x, y) and any done in 0..index { parts[done].has(x, y) })
-    }
-
-    pieces.append(part.without(hole))
-  }
+  for part in parts { pieces.append(part.without(hole)) }
 
   pieces
 }

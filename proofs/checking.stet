@@ -150,7 +150,6 @@ proof fn one_more_row(
       column * screen.format.pixel_bytes,
       unknown_color(column, pattern_y),
     )
-    prove unknown_color(column, pattern_y) == cover_color(area, part.x + x, part.y + row)
   }
 
   prove every y in 0..screen.height {
@@ -165,7 +164,6 @@ proof fn one_more_row(
   prove every y in 0..screen.height {
     screen.address(0, y + 1) <= start or start + size <= screen.address(screen.width, y)
   } by {
-    addresses_rise(screen, 0, y + 1, part.x, part.y + row)
     addresses_rise(screen, part.right(), part.y + row, screen.width, y)
   }
 }
