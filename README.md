@@ -39,6 +39,7 @@ fn main() {
 | `Symbol(name, faces)` | Your own symbol. Each `Face` has a state and a `Picture(width, height, (x, y) => color)`. |
 | `Distinctness` | An optional fourth argument of `Diagram`. By default, two states must differ in 16 pixels, each by 64 of 255 in some channel. It also holds the background, which is black by default: `Distinctness { background: Color(128, 128, 128) }`. |
 | `Painter(diagram)` | Always draws on the background that the set was judged on. A renderer of your own has to use that color too, which is `diagram.distinctness.background`. |
+| `Margin` | An optional second argument of `Checker`: how far a cover reaches past its element, from 0 to 16 pixels. |
 | `checker.inspect(frame, states)` | Returns the same alarms as `check`, but covers nothing. |
 | `SimulatedScreen` | A screen in memory. `inject` takes a `Fault`: `:covered`, `:stale`, `:moved` or `:flipped_bits`. |
 
@@ -86,13 +87,43 @@ fn main() {
 - `Font(name, glyphs, unused)` makes your own, from a `Glyph { character, picture }` for each character and the unused picture, all of one size. A character is one Unicode code point, matched exactly. A font can't share its name with another, or with a symbol.
 - For likeness, each character counts as a state, and so does "unused". So two fonts may draw "A" alike, but it can't look like any "B", or like any symbol.
 
+### A margin around each cover
+Part of a misplaced symbol can stick out from under its cover. Give the checker a margin of 0 to 16 pixels, and each cover reaches that far beyond all four sides of its element, corners included. The default is 0.
+
+```stet
+import rail/trackcheck { Checker, Diagram, Element, Painter, Rect, Screen, SimulatedScreen, State }
+
+fn main() {
+  screen = Screen { width: 200, height: 100 }
+  layout = [Element { name: "S1", symbol: "signal_right", x: 40, y: 40 }]
+  diagram = Diagram(screen, trackcheck.standard_symbols(), layout)
+  checker = Checker(diagram, margin: 8)
+
+  // The signal lands 8 pixels too far right. Its cover is 64 by 32, and hides both yellow lamps.
+  states: List<State> = [:signal(:preliminary_caution)]
+  var display = SimulatedScreen(screen)
+  Painter(diagram).draw(edit display.frame, states)
+  display.inject(:moved(Rect(40, 40, 48, 16), 8, 0))
+  for alarm in checker.check(edit display.frame, states) {
+    Console.print("{layout[alarm.element].name}: {alarm.reason}")  // S1: wrong_pixels
+  }
+}
+```
+
+- Every cover that `check` makes has the margin: for a symbol or a field, for either reason, and for the wrong number of states. It changes no alarm, and nothing that the painter draws.
+- It's one checkerboard, whose squares start at the element's corner and carry on outward. Where two margins cross, the one whose element is later in the layout shows.
+- A margin stops at the screen's edges, and goes around every other element's rectangle. So a neighbor that passed is left as it was, and one that failed has its own squares.
+- A `Margin` can't hold any other number. For one that comes from a setting, use `Margin.of(number)`, which is none if it's out of range. Passing such a number straight to `Checker` panics.
+
 ## Limits
 - Two pictures are distinct if at least 16 pixels differ by at least 64 of 255 in red, green or blue, as the screen's format shows them. That's no model of eyesight: 16 dark blue pixels are enough to separate two 99 × 99 pictures. An installation may choose its own numbers in `Distinctness`.
 - Two states have to stay distinct when one is shifted by up to 2 pixels each way. Longer shifts aren't compared, so a symbol can show its state by position: an 8 × 8 lamp that moves 3 pixels is accepted.
 - A small white lamp, such as a 5 × 5 one on black, is refused as too like the unknown pattern, since about half of it lies under white squares.
-- Only essential pixels are checked, so a stray copy of a symbol raises no alarm, unless it spoils another symbol. A misplaced symbol is covered where it belongs, and whatever landed elsewhere stays on the screen.
+- Only essential pixels are checked, so a stray copy of a symbol raises no alarm, unless it spoils another symbol. A misplaced symbol is covered where it belongs and as far as the margin, which is at most 16 pixels. Whatever landed further away stays on the screen.
 - For the same reason, a standard switch may pass for the track or bend that belongs there, if its line runs the same way with the same occupancy. Nor does the checker notice if your own renderer or an overlay changes the background.
-- There's no smallest symbol, so the cover of one that's 4 × 4 or less is plain magenta.
+- A margin never covers another element. So a stray part stays on the screen if it lands on a neighbor and misses that one's essential pixels. To rule that out, leave a gap as wide as the margin around each signal.
+- A margin hides whatever else is there, including your overlays.
+- There's no smallest symbol, so with no margin, the cover of one that's 4 × 4 or less is plain magenta.
 
 ## Demo and speed
     stet run demo/main.stet -- tmp/frames
@@ -106,24 +137,28 @@ The demo runs a junction through each kind of fault, including a stale train num
 | 3840 × 2160 | 5,360 symbols | 40 ms | 8.5 ms | 1.9 ms | 5.2 ms |
 | 1920 × 1080 | 1,350 four-cell fields | 250 ms | 2 ms | 0.6 ms | 1.4 ms |
 
-Setup compares every pair of elements, so its time grows with the square of their number. It also slides pictures over each other, which can take seconds if their sizes differ by hundreds of pixels, or if fonts have hundreds of characters.
+Those are with no margin. With one of 16, checking and covering these packed screens takes up to a quarter longer.
+
+Setup compares every pair of elements, so its time grows with the square of their number. A checker with a margin compares them again, which adds about 55 ms for 5,360. It also slides pictures over each other, which can take seconds if their sizes differ by hundreds of pixels, or if fonts have hundreds of characters.
 
 ## What's proved
-These hold for every screen, symbol set, font, layout and frame. rules.stet says what they mean in pixels, and `stet prove --list-claims` lists the claims.
+These hold for every screen, symbol set, font, layout, margin and frame. rules.stet says what they mean in pixels, and `stet prove --list-claims` lists the claims.
 
 **Checking a frame**
 - A symbol passes exactly when all of its essential pixels, at its element's place, show its picture for the current state. So no other pixel can raise an alarm.
 - A field passes exactly when its state is a text that fits, its font has each character, and every essential pixel of every cell is right, including the unused cells.
 - No element is skipped. Each one that fails gets one alarm, in the layout's order, with the right reason.
 - No frame passes for two states of one element, or for two texts of one field, so one that still shows an earlier state always fails.
-- `check` covers every pixel of each failed element with one checkerboard, and changes no other byte of the frame.
-- After that, an element that passed still passes, and a covered one passes for no state. No cell of a covered field passes for a character, or as unused.
+- A frame gets the same alarms, whatever the margin.
+- `check` covers every pixel of each failed element with one checkerboard. That carries on over each pixel of the screen that's within the margin and in no other element, unless a later failed element's margin has that pixel.
+- It changes no other pixel, so none that's further than the margin from every element that it covers. It never changes a row's padding.
+- After that, an element that passed has every pixel as it was and still passes, and a covered one passes for no state. No cell of a covered field passes for a character, or as unused.
 - A check always finishes, and never panics. It's refused exactly if the frame or the list of states is the wrong size.
-- A frame of the wrong size is left as it was. If only the number of states is wrong, `check` covers every element, and changes no other byte.
+- A frame of the wrong size is left as it was. If only the number of states is wrong, `check` covers every element and its margin in the same way, and changes nothing else.
 - So after `check` on a frame of the right size, whether it succeeds or fails, each element has either passed or is wholly covered. A field has passed only if every cell has.
 
 **Setup**
-- A diagram has the screen, symbols and fonts that you gave, and each element has its own position, its cells, and the symbol or font that it names. A checker judges by the diagram that it was made from.
+- A diagram has the screen, symbols and fonts that you gave, and each element has its own position, its cells, and the symbol or font that it names. A checker judges by the diagram that it was made from, and has the margin that you gave.
 - `Diagram` refuses a set or a layout exactly when one of these is true, counting each character and "unused" as a state:
   - Two pictures stand for different states, and differ clearly in too few pixels. They're compared in each position where the narrower is within the wider's columns and the shorter within the taller's rows, and also moved from there by up to 2 pixels across, up to 2 up or down, or both. Every pixel of either picture counts, and beyond a picture's edges is the background.
   - A picture differs clearly from its cover in too few essential pixels. For a font, that's in any cell that a field can have.
@@ -133,7 +168,7 @@ These hold for every screen, symbol set, font, layout and frame. rules.stet says
   - An element isn't wholly on the screen, or overlaps another.
 - `Symbol` accepts just those lists that have two or more pictures, of one size, for different states, none of which is a text, a character or "unused".
 - `Font` accepts just those that have at least one character, none twice, and pictures of one size. It keeps each picture for the character that it was given for.
-- Making a `Diagram` or a `Checker` never panics.
+- Making a `Diagram`, or a `Checker` with a margin of 0 to 16, never panics.
 
 **Drawing** a frame allocates no memory, and a painter is made with the background that its set was judged on. Nothing else is proved about it, since the checker doesn't trust it.
 
@@ -148,10 +183,10 @@ These hold for every screen, symbol set, font, layout and frame. rules.stet says
 - That the ready-made font has its characters, colors and margins, is accepted with the standard symbols in every format, and keeps 0 and O, 1 and I, 2 and Z, 5 and S, and 8 and B at least 32 pixels apart. That each picture reads as its character was checked only by eye.
 - That the painter draws each symbol and field in its place and state, so that a frame with no fault passes, and fills the rest with its background.
 - That `Picture` keeps the colors that it's given, and that `mirrored` and `flipped` turn them the right way.
-- The defaults of 16 pixels, 64 of 255 and a black background, and which error a refusal gives.
+- The defaults of 16 pixels, 64 of 255, a black background and no margin, and which error a refusal gives.
 - `Screen.fill`, the simulated faults and screenshots.
 
-Refusals, alarms and covers are also compared with a plain model (model.tests), which shares no code with the package. It runs on random symbols of up to 80 × 46 pixels and 17 states, on an HD screen that's packed with standard symbols, and on symbols 65,535 pixels wide or high. It also runs on random fonts, in fields of up to 32 cells. Other tests spoil each pixel of each standard symbol in turn, and each pixel of a field.
+Refusals, alarms and covers are also compared with a plain model (model.tests), which shares no code with the package. It runs on random symbols of up to 80 × 46 pixels and 17 states, on an HD screen that's packed with standard symbols, and on symbols 65,535 pixels wide or high. It also runs on random fonts, in fields of up to 32 cells. Each of those frames is checked with no margin and with a random one, and scattered symbols with every margin. Other tests spoil each pixel of each standard symbol in turn, and each pixel of a field.
 
 ## What's checked at run time
 `Screen.pixel`, `set_pixel`, `Picture.at` and the like panic if they're given a position that's out of range, or a frame of the wrong size. In the code that's only tested, so does an index or a sum that the compiler couldn't prove safe.
