@@ -148,42 +148,44 @@ These hold for every screen, symbol set, font, layout, margin and frame. rules.s
 - A symbol passes exactly when all of its essential pixels, at its element's place, show its picture for the current state. So no other pixel can raise an alarm.
 - A field passes exactly when its state is a text that fits, its font has each character, and every essential pixel of every cell is right, including the unused cells.
 - No element is skipped. Each one that fails gets one alarm, in the layout's order, with the right reason.
-- No frame passes for two states of one element, or for two texts of one field, so one that still shows an earlier state always fails.
+- No frame passes for two states of one element, or for two texts of one field. So an element that still shows an earlier, different state always fails.
 - A frame gets the same alarms, whatever the margin.
-- `check` covers every pixel of each failed element with one checkerboard. That carries on over each pixel of the screen that's within the margin and in no other element, unless a later failed element's margin has that pixel.
-- It changes no other pixel, so none that's further than the margin from every element that it covers. It never changes a row's padding.
-- After that, an element that passed has every pixel as it was and still passes, and a covered one passes for no state. No cell of a covered field passes for a character, or as unused.
-- A check always finishes, and never panics. It's refused exactly if the frame or the list of states is the wrong size.
-- A frame of the wrong size is left as it was. If only the number of states is wrong, `check` covers every element and its margin in the same way, and changes nothing else.
-- So after `check` on a frame of the right size, whether it succeeds or fails, each element has either passed or is wholly covered. A field has passed only if every cell has.
+- A check always finishes, and never panics. It gives an error exactly when the frame's size or the number of states is wrong.
+
+**Covering**
+- After `check` on a frame of the right size, each element has either passed or is wholly covered. With the wrong number of states, all of them are covered. A frame of the wrong size is left as it was.
+- A cover is one checkerboard over the element's place in the layout and its margin. It stops at the screen's edges, and goes around every other element. Where two margins cross, the later element's shows.
+- No pixel outside the covers changes, and nor does a row's padding. An element that passed keeps every pixel, and still passes.
+- A covered element passes for no state. No cell of a covered field passes for a character, or as unused.
 
 **Setup**
-- A diagram has the screen, symbols and fonts that you gave, and each element has its own position, its cells, and the symbol or font that it names. A checker judges by the diagram that it was made from, and has the margin that you gave.
-- `Diagram` refuses a set or a layout exactly when one of these is true, counting each character and "unused" as a state:
-  - Two pictures stand for different states, and differ clearly in too few pixels. They're compared in each position where the narrower is within the wider's columns and the shorter within the taller's rows, and also moved from there by up to 2 pixels across, up to 2 up or down, or both. Every pixel of either picture counts, and beyond a picture's edges is the background.
-  - A picture differs clearly from its cover in too few essential pixels. For a font, that's in any cell that a field can have.
-  - A whole picture differs clearly in too few pixels from the checkerboard, shifted by any amount.
+- A diagram has the screen, symbols, fonts and `Distinctness` that you gave, and each element has its own position, its cells, and the symbol or font that it names. A checker judges by the diagram that it was made from, and has the margin that you gave.
+- `Diagram` refuses a set or a layout exactly when one of these is true. Each character counts as a state, and so does "unused". "Too alike" is measured by your `Distinctness`, as Limits explains.
+  - Two pictures for different states are too alike, even if they belong to different symbols. They're compared in every position where they overlap as much as they can, and up to 2 pixels each way from there. Whatever lies beyond a picture's edges counts as background.
+  - A picture and its cover are too alike in the essential pixels. For a font, that's in any cell that a field can have.
+  - A whole picture and the checkerboard are too alike, wherever the squares start.
   - Two of the symbols and fonts share a name, a field's font is missing, or another element's symbol is.
   - A field doesn't have 1 to 32 cells.
   - An element isn't wholly on the screen, or overlaps another.
-- `Symbol` accepts just those lists that have two or more pictures, of one size, for different states, none of which is a text, a character or "unused".
-- `Font` accepts just those that have at least one character, none twice, and pictures of one size. It keeps each picture for the character that it was given for.
-- Making a `Diagram`, or a `Checker` with a margin of 0 to 16, never panics.
+- `Symbol` succeeds exactly when it's given two or more pictures of one size, each for a different state, and none for a text, a character or "unused".
+- `Font` succeeds exactly when it's given at least one character, none twice, and pictures of one size. It keeps each picture for the character that it was given for.
+- Making a `Diagram`, or a `Checker` with any `Margin`, never panics.
 
 **Drawing** a frame allocates no memory, and a painter is made with the background that its set was judged on. Nothing else is proved about it, since the checker doesn't trust it.
 
 ### Where the proofs stop
 - They take the pictures as given. Nothing proves that a picture looks like its state, or that the measure of likeness matches an operator's eyes.
 - They take each format's bytes and a pixel's address from `Format.stores`, the table `Format` and `Screen.address`. Those have to match your display.
-- They don't cover running out of memory. A check allocates its list of alarms.
+- They don't cover how long setup or a check takes, or running out of memory. A check allocates its list of alarms.
 - They end at the frame's bytes, and assume that nothing else writes those during the call.
+- An element that passes can still look wrong, since only its essential pixels are checked. Anything may be drawn on the rest of it or beside it, even a stray lamp.
 
 ## What's only tested
 - That the standard symbols look right. Tests follow each line from edge to edge, and read each signal's lamps, in every state and direction.
 - That the ready-made font has its characters, colors and margins, is accepted with the standard symbols in every format, and keeps 0 and O, 1 and I, 2 and Z, 5 and S, and 8 and B at least 32 pixels apart. That each picture reads as its character was checked only by eye.
 - That the painter draws each symbol and field in its place and state, so that a frame with no fault passes, and fills the rest with its background.
 - That `Picture` keeps the colors that it's given, and that `mirrored` and `flipped` turn them the right way.
-- The defaults of 16 pixels, 64 of 255, a black background and no margin, and which error a refusal gives.
+- The defaults of 16 pixels, 64 of 255, a black background and no margin, that a `Margin` goes from 0 to 16, and which error a refusal gives.
 - `Screen.fill`, the simulated faults and screenshots.
 
 Refusals, alarms and covers are also compared with a plain model (model.tests), which shares no code with the package. It runs on random symbols of up to 80 × 46 pixels and 17 states, on an HD screen that's packed with standard symbols, and on symbols 65,535 pixels wide or high. It also runs on random fonts, in fields of up to 32 cells. Each of those frames is checked with no margin and with a random one, and scattered symbols with every margin. Other tests spoil each pixel of each standard symbol in turn, and each pixel of a field.
