@@ -1,7 +1,5 @@
 import ./geometry { Extent, Rect }
-import ./layout { Diagram }
-import ./samples { black, blue, green, lit, red, solid, square, square_glyph, squares }
-import ./screens { Screen }
+import ./samples { black, blue, green, lit, red, solid, square, square_glyph, squares, verdict }
 import ./signaling { Aspect }
 import ./symbol_set { Font, Glyph }
 
@@ -130,15 +128,6 @@ test "a picture can be compared past either end of the longest one that there ca
   long = Symbol("long", [solid(:stop, red, width, height), solid(:proceed, green, width, height)])
   dot = Symbol("dot", [solid(:stop, red, 1, 1), solid(:proceed, green, 1, 1)])
   expect Distinctness { min_pixels: 1 }.check(:xrgb8888, [long, dot]) succeeds
-}
-
-// What setup says of these, when no element uses them.
-fn verdict(fonts: [Font], symbols: [Symbol] = []) -> Text {
-  _ = Diagram(Screen { width: 200, height: 100 }, symbols, [], fonts: fonts) catch e {
-    return "{e}"
-  }
-
-  "accepted"
 }
 
 // It's the picture of "0", with the first `count` pixels of its square made green.

@@ -1,8 +1,9 @@
 // Samples that the tests of several modules share.
 
-import ./colors { Color }
+import ./colors { Color, Format }
 import ./geometry { Coordinate, Extent }
-import ./layout { Element }
+import ./layout { Diagram, Element }
+import ./likeness { Distinctness }
 import ./pictures { Picture }
 import ./screens { Screen }
 import ./signaling { Aspect }
@@ -47,6 +48,19 @@ pub fn squares(name: Str = "squares", zero: Color = red, accented: Color = green
 
 pub fn field_at(x: Coordinate, y: Coordinate, cells: Int) -> Element {
   Element.field("field", "squares", x, y, cells)
+}
+
+// What setup says of these, when no element uses them.
+pub fn verdict(
+  fonts: [Font],
+  symbols: [Symbol] = [],
+  format: Format = :xrgb8888,
+  background: Color = black,
+) -> Text {
+  screen = Screen { width: 200, height: 100, format }
+  _ = Diagram(screen, symbols, [], Distinctness { background }, fonts) catch e { return "{e}" }
+
+  "accepted"
 }
 
 // A frame as text, with a letter for each pixel.
