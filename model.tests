@@ -180,6 +180,12 @@ pub fn accepts(format: Format, rule: Distinctness, symbols: [Symbol]) -> Bool {
         if not differ_enough(format, rule, beside_cover) { return false }
       }
 
+      for blank in [Color { red: 0, green: 0, blue: 0 }, rule.background] {
+        is_blank =
+          essential.all(at => stored(format, face.picture.pixels[at]) == stored(format, blank))
+        if is_blank and not symbol.is_font { return false }
+      }
+
       for shift in 0..64 {
         pixels = face.picture.pixels
         pairs = List.filled_by(pixels.size, at => (pixels[at], pattern(symbol, at, shift)))

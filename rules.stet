@@ -97,6 +97,13 @@ pub spec fn is_covered(screen: Screen, frame: [u8], area: Rect) -> Bool {
   }
 }
 
+// Every pixel of the area has this color.
+pub spec fn is_filled(screen: Screen, frame: [u8], area: Rect, color: Color) -> Bool {
+  every y in 0..area.height {
+    every x in 0..area.width { screen.shows(frame, area.x + x, area.y + y, color) }
+  }
+}
+
 // The pixel is no further from the area than the margin, across or down.
 pub spec fn is_near(area: Rect, margin: Int, x: Int, y: Int) -> Bool {
   -margin <= x - area.x < area.width + margin and -margin <= y - area.y < area.height + margin
@@ -135,6 +142,18 @@ pub spec fn is_padding_kept(screen: Screen, before: [u8], after: [u8]) -> Bool {
     every at in screen.address(screen.width, y)..screen.address(0, y + 1) {
       byte_at(after, at) == byte_at(before, at)
     }
+  }
+}
+
+// A symbol that has vanished always fails: it passes for no state where its whole place is black,
+// or is the background. A field may, since a font can have a blank picture.
+pub proof fn blank_shows_no_state(diagram: Diagram, frame: [u8], element: Int, state: State) {
+  require 0 <= element < diagram.placements.size, diagram.placements[element].cells is none
+
+  spec area = diagram.placements[element].area
+  claim if is_filled(diagram.screen, frame, area, Color(0, 0, 0))
+      or is_filled(diagram.screen, frame, area, diagram.distinctness.background) {
+    not shows_state(diagram, frame, element, state)
   }
 }
 

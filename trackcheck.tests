@@ -142,6 +142,36 @@ test "setup judges near copies of the unknown pattern as the model does" (
   set_up_beside_model(format, rule, [symbol_with(edit rng, :signal(:proceed), picture)])
 }
 
+test "setup judges nearly blank states as the model does, and none passes on a blank screen" (
+  seed: u64,
+  format: Format,
+) {
+  var rng = random.new(seed)
+  rule = Distinctness { ..random_rule(edit rng), background: random_color(edit rng) }
+
+  // The top row is a housing, which the states share. Below it, proceed is mostly of one color.
+  (housing, lamp, stray) = (random_color(edit rng), random_color(edit rng), random_color(edit rng))
+  stray_rate = [0.0, 0.03, 0.5][rng.below(3)]
+  stop = Picture(6, 6, (_, y) => if y == 0 { housing } else { Color(0, 0, 255) })
+  proceed = Picture(6, 6, (_, y) => {
+    if y == 0 { housing } else if rng.chance(stray_rate) { stray } else { lamp }
+  })
+
+  symbol = Symbol("a", [
+    Face { state: :signal(:stop), picture: stop },
+    Face { state: :signal(:proceed), picture: proceed },
+  ])
+  set_up_beside_model(format, rule, [symbol])
+
+  screen = Screen { width: 6, height: 6, format }
+  layout = [Element { name: "S1", symbol: "a", x: 0, y: 0 }]
+  checker = Checker(Diagram(screen, [symbol], layout, rule) catch TooAlike(_) { return })
+  var frame = screen.new_frame()
+  expect checker.inspect(frame, [:signal(:proceed)]) != []
+  screen.fill(edit frame, screen.area(), rule.background)
+  expect checker.inspect(frame, [:signal(:proceed)]) != []
+}
+
 // What's seen of a picture through a window, which may crop it or take in some background.
 fn seen_through(window: Rect, picture: Picture, background: Color) -> Picture {
   inner = Rect(-window.x, -window.y, picture.width, picture.height)
