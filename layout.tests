@@ -33,7 +33,7 @@ test "an element has to name exactly one symbol" {
 }
 
 test "a set with lookalike states is refused, even if the layout doesn't use them" {
-  symbols = [lamp(), Symbol("faint", [lit(:stop, 2), lit(:proceed, 0)])]
+  symbols = [lamp(), Symbol("faint", [lit(:stop, 2), lit(:proceed, 1, green)])]
   expect Diagram(screen, symbols, [lamp_at(0, 0)]) fails TooAlike.states(_, _)
   expect Diagram(screen, symbols, [lamp_at(0, 0)], Distinctness { min_pixels: 2 }) succeeds
 }

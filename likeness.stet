@@ -8,6 +8,9 @@ import ./pictures { Picture, unknown_color, unknown_period }
 import ./signaling { State }
 import ./symbol_set { Face, Symbol }
 
+// The color of a new frame, or a dead screen.
+const never_drawn = Color(0, 0, 0)
+
 pub type PixelCount = Int where it >= 1
 pub type Contrast = Int where 1 <= it <= 255
 
@@ -31,13 +34,17 @@ fn SymbolState.description(self) -> Text {
   }
 }
 
-pub type TooAlike = states(SymbolState, SymbolState) | unknown_pattern(SymbolState)
+pub type TooAlike =
+  | states(SymbolState, SymbolState)
+  | unknown_pattern(SymbolState)
+  | blank_screen(SymbolState)
 
 TooAlike is Shown {
   fn text(self) -> Text {
     match self {
       :states(a, b) => "{a.description()} looks too like {b.description()}"
       :unknown_pattern(a) => "{a.description()} looks too like the unknown pattern"
+      :blank_screen(a) => "{a.description()} looks too like a blank screen"
     }
   }
 }
@@ -55,6 +62,36 @@ pub fn Distinctness.check(self, format: Format, symbols: [Symbol]) fails TooAlik
 
     @check_against_pattern(format, symbol)
   }
+
+  for symbol in symbols { @check_against_blank(format, symbol) }
+}
+
+fn Distinctness.check_against_blank(self, format: Format, symbol: Symbol) fails TooAlike {
+  claim succeeds == @separates_from_blank(format, symbol)
+
+  // A space or an unused cell may be blank.
+  if symbol.is_font { return }
+  for face in symbol.faces {
+    if passes_on(format, symbol, face.picture, never_drawn)
+        or passes_on(format, symbol, face.picture, @background) {
+      fail :blank_screen(SymbolState { symbol: symbol.name, state: face.state })
+    }
+  }
+}
+
+// Whether the checker would take a place that's all of one color for this picture.
+fn passes_on(format: Format, symbol: Symbol, picture: Picture, color: Color) -> Bool {
+  require picture.width == symbol.width, picture.height == symbol.height
+  claim result == not differs_from_color(format, symbol, picture, color)
+
+  for y in 0..symbol.height {
+    for x in 0..symbol.width {
+      is_same = format.encode(picture.at(x, y)) == format.encode(color)
+      if not is_same and symbol.is_essential(format, x, y) { return false }
+    }
+  }
+
+  true
 }
 
 fn Distinctness.check_against_pattern(self, format: Format, symbol: Symbol) fails TooAlike {
@@ -197,7 +234,24 @@ fn Distinctness.tells_apart(self, format: Format, a: Color, b: Color) -> Bool {
 pub spec fn Distinctness.is_met_by(self, format: Format, symbols: [Symbol]) -> Bool {
   every symbol in symbols {
     @separates_from_pattern(format, symbol)
+      and @separates_from_blank(format, symbol)
       and every other in symbols { @separates(format, symbol, other) }
+  }
+}
+
+spec fn Distinctness.separates_from_blank(self, format: Format, symbol: Symbol) -> Bool {
+  symbol.is_font or every face in symbol.faces {
+    differs_from_color(format, symbol, face.picture, never_drawn)
+      and differs_from_color(format, symbol, face.picture, @background)
+  }
+}
+
+// Some essential pixel of the picture is stored differently from this color.
+spec fn differs_from_color(format: Format, symbol: Symbol, picture: Picture, color: Color) -> Bool {
+  picture.width == symbol.width and picture.height == symbol.height and any y in 0..symbol.height {
+    any x in 0..symbol.width {
+      symbol.is_essential(format, x, y) and format.encode(picture.at(x, y)) != format.encode(color)
+    }
   }
 }
 

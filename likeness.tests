@@ -7,8 +7,12 @@ fn check_faces(faces: [Face], format: Format = :xrgb8888, rule: Distinctness = D
   rule.check(format, [Symbol("a", faces)])
 }
 
+// It's black, apart from one faint pixel that keeps it from being a blank screen.
+fn unlit(aspect: Aspect) -> Face { lit(aspect, 1, Color(1, 1, 1)) }
+
 test "two states have to differ in 16 pixels" {
-  expect check_faces([lit(:stop, 20), lit(:proceed, 4)]) succeeds
+  expect check_faces([lit(:stop, 16), lit(:proceed, 1, green)]) succeeds
+  expect check_faces([lit(:stop, 15), lit(:proceed, 1, green)]) fails TooAlike.states(_, _)
   expect check_faces([lit(:stop, 20), lit(:proceed, 5)]) fails TooAlike.states(_, _)
 }
 
@@ -18,13 +22,13 @@ test "a pixel only counts if a channel differs by 64" {
     (Color(0, 64, 0), Color(0, 63, 0)),
     (Color(0, 0, 64), Color(0, 0, 63)),
   )
-  expect check_faces([lit(:stop, 64, enough), lit(:proceed, 0)]) succeeds
+  expect check_faces([lit(:stop, 64, enough), unlit(:proceed)]) succeeds
   expect check_faces([lit(:stop, 64, faint), lit(:proceed, 0)]) fails TooAlike.states(_, _)
 }
 
 test "colors are compared as the screen shows them" {
   rule = Distinctness { min_pixels: 1, min_contrast: 1 }
-  faces = [lit(:stop, 1, Color(7, 3, 7)), lit(:proceed, 0)]
+  faces = [lit(:stop, 1, Color(7, 3, 7)), unlit(:proceed)]
   expect check_faces(faces, :xrgb8888, rule) succeeds
   expect check_faces(faces, :rgb565, rule) fails TooAlike.states(_, _)
 }
@@ -54,8 +58,8 @@ fn half_unknown(count: Int) -> Face {
 }
 
 test "a state has to differ from the unknown pattern in 16 essential pixels" {
-  expect check_faces([lit(:stop, 0), half_unknown(16)]) succeeds
-  expect check_faces([lit(:stop, 0), half_unknown(15)]) fails TooAlike.unknown_pattern(_)
+  expect check_faces([unlit(:stop), half_unknown(16)]) succeeds
+  expect check_faces([unlit(:stop), half_unknown(15)]) fails TooAlike.unknown_pattern(_)
 }
 
 test "the refusal names the state that looks like the unknown pattern" {
@@ -70,6 +74,13 @@ test "a state that's the unknown pattern is refused, even if it starts with whit
     lit(:stop, 32),
     Face { state: :signal(:proceed), picture },
   ]) fails TooAlike.unknown_pattern(_)
+}
+
+test "a state may be partly black and partly the background, but not wholly either" {
+  on_blue = Distinctness { background: blue }
+  stop = lit(:stop, 32)
+  expect check_faces([stop, lit(:proceed, each(1, 31), blue)], rule: on_blue) succeeds
+  expect check_faces([stop, lit(:proceed, each(0, 32), blue)], rule: on_blue) fails :blank_screen(_)
 }
 
 // A face with one more row of black at the bottom.
@@ -186,5 +197,6 @@ test "essential pixels aren't compared with a part of the pattern that can't cov
 
   faces = half_checkered_font(20, 4).symbol.faces
   stop = Face { ..faces[0], state: :signal(:stop) }
-  expect check_faces([stop, Face { ..faces[1], state: :signal(:proceed) }]) succeeds
+  dark = Picture(20, 8, (_, y) => if y < 4 { Color(1, 1, 1) } else { black })
+  expect check_faces([stop, Face { state: :signal(:proceed), picture: dark }]) succeeds
 }

@@ -96,7 +96,13 @@ test "every pixel around the symbols has the color that the set was judged on" (
   earlier: u8,
 ) {
   screen = Screen { width: 20, height: 12, format, padding }
-  diagram = Diagram(screen, [lamp()], [lamp_at(1, 1), lamp_at(11, 3)], Distinctness { background })
+  (layout, rule) = ([lamp_at(1, 1), lamp_at(11, 3)], Distinctness { background })
+  if [red, green].has(format.shown(background)) {
+    expect Diagram(screen, [lamp()], layout, rule) fails TooAlike.blank_screen(_)
+    return
+  }
+
+  diagram = Diagram(screen, [lamp()], layout, rule)
   var frame = List.filled(screen.frame_size(), earlier)
   Painter(diagram).draw(edit frame, [:signal(:stop), :no_data])
   for y in 0..screen.height {
