@@ -169,6 +169,20 @@ fn are_distinct(format: Format, rule: Distinctness, a: Picture, b: Picture) -> B
   true
 }
 
+fn has_unknown_patch(format: Format, rule: Distinctness, symbol: Symbol, picture: Picture) -> Bool {
+  for top in 0..=picture.height - 8 {
+    for left in 0..=picture.width - 8 {
+      patch = List.filled_by(64, k => (top + k / 8) * picture.width + left + k % 8)
+      for shift in 0..64 {
+        pairs = patch.map(at => (picture.pixels[at], pattern(symbol, at, shift)))
+        if not differ_enough(format, Distinctness { ..rule, min_pixels: 16 }, pairs) { return true }
+      }
+    }
+  }
+
+  false
+}
+
 pub fn accepts(format: Format, rule: Distinctness, symbols: [Symbol]) -> Bool {
   all_faces = symbols.flat_map(symbol => copy symbol.faces)
   for symbol in symbols {
@@ -191,6 +205,8 @@ pub fn accepts(format: Format, rule: Distinctness, symbols: [Symbol]) -> Bool {
         pairs = List.filled_by(pixels.size, at => (pixels[at], pattern(symbol, at, shift)))
         if not differ_enough(format, rule, pairs) { return false }
       }
+
+      if has_unknown_patch(format, rule, symbol, face.picture) { return false }
 
       for other in all_faces {
         if other.state == face.state { continue }

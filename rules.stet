@@ -9,7 +9,7 @@ import ./likeness { differing_pixel_exists }
 import ./pictures { Picture, unknown_color }
 import ./screens { Screen }
 import ./signaling { State }
-import ./symbol_set { Symbol }
+import ./symbol_set { Face, Symbol }
 
 // A symbol shows its picture for the state, or a field shows a whole text and nothing after it.
 pub spec fn shows_state(diagram: Diagram, frame: [u8], element: Int, state: State) -> Bool {
@@ -154,6 +154,25 @@ pub proof fn blank_shows_no_state(diagram: Diagram, frame: [u8], element: Int, s
   claim if is_filled(diagram.screen, frame, area, Color(0, 0, 0))
       or is_filled(diagram.screen, frame, area, diagram.distinctness.background) {
     not shows_state(diagram, frame, element, state)
+  }
+}
+
+// No picture of a diagram holds an 8 by 8 patch of the unknown pattern, whatever surrounds it. The
+// patch's corner is at `left` and `top`, and the squares are shifted by `right` and `down`.
+pub proof fn holds_no_unknown_patch(diagram: Diagram, symbol: Symbol, face: Face) {
+  require diagram.symbols.has(symbol), symbol.faces.has(face)
+
+  spec format = diagram.screen.format
+  spec picture = face.picture
+  claim every left: Size, top: Size, right: u16, down: u16 {
+    if left + 8 <= picture.width and top + 8 <= picture.height {
+      any y in 0..8 {
+        any x in 0..8 {
+          format.encode(picture.at(left + x, top + y))
+            != format.encode(unknown_color(x + right, y + down))
+        }
+      }
+    }
   }
 }
 

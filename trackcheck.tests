@@ -193,6 +193,26 @@ fn with_margins(
   seen_through(window, picture, background)
 }
 
+test "setup judges near copies of a patch of the pattern as the model does, whatever surrounds it" (
+  seed: u64,
+  format: Format,
+) {
+  set_time_limit(120s)
+  var rng = random.new(seed)
+  rule = Distinctness { ..random_rule(edit rng), min_pixels: 1 + rng.below(24) }
+  (right, down, change_rate) = (rng.below(99), rng.below(99), 0.2 + 0.2 * rng.float())
+  patch = Picture(8, 8, (x, y) => {
+    if rng.chance(change_rate) {
+      random_color(edit rng)
+    } else {
+      unknown_color(x + right, y + down)
+    }
+  })
+
+  picture = with_margins(edit rng, patch, rng.below(4), rng.below(4), random_color(edit rng))
+  set_up_beside_model(format, rule, [symbol_with(edit rng, :signal(:proceed), picture)])
+}
+
 test "setup judges near copies with different margins as the model does" (
   seed: u64,
   format: Format,
