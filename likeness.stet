@@ -1,10 +1,10 @@
 // Refuses symbol sets in which an operator could take one state for another.
 
-part margins, proofs/likeness
+part margins, patches, proofs/likeness
 
 import ./colors { Color, Format }
-import ./geometry { Rect }
-import ./pictures { Picture, unknown_color, unknown_period }
+import ./geometry { Extent, Rect }
+import ./pictures { Picture, is_magenta, magenta, unknown_color, unknown_period, white }
 import ./signaling { State }
 import ./symbol_set { Face, Symbol }
 
@@ -63,7 +63,10 @@ pub fn Distinctness.check(self, format: Format, symbols: [Symbol]) fails TooAlik
     @check_against_pattern(format, symbol)
   }
 
-  for symbol in symbols { @check_against_blank(format, symbol) }
+  for symbol in symbols {
+    @check_patches(format, symbol)
+    @check_against_blank(format, symbol)
+  }
 }
 
 fn Distinctness.check_against_blank(self, format: Format, symbol: Symbol) fails TooAlike {
@@ -234,6 +237,7 @@ fn Distinctness.tells_apart(self, format: Format, a: Color, b: Color) -> Bool {
 pub spec fn Distinctness.is_met_by(self, format: Format, symbols: [Symbol]) -> Bool {
   every symbol in symbols {
     @separates_from_pattern(format, symbol)
+      and @separates_from_patches(format, symbol)
       and @separates_from_blank(format, symbol)
       and every other in symbols { @separates(format, symbol, other) }
   }

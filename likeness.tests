@@ -83,6 +83,39 @@ test "a state may be partly black and partly the background, but not wholly eith
   expect check_faces([stop, lit(:proceed, each(0, 32), blue)], rule: on_blue) fails :blank_screen(_)
 }
 
+// Its right half is essential. In its left half, the first `count` pixels of the pattern are
+// `color`.
+fn beside_patch(count: Int, color: Color) -> List<Face> {
+  [solid(:stop, red, 16, 8), solid(:proceed, green, 16, 8)].map(face => {
+    picture = Picture(16, 8, (x, y) => {
+      if x >= 8 {
+        face.picture.at(x, y)
+      } else if y * 8 + x < count {
+        color
+      } else {
+        unknown_color(x, y)
+      }
+    })
+
+    Face { ..face, picture }
+  })
+}
+
+test "a patch needs 16 pixels that differ, whatever the measure asks for, and essential or not" {
+  rule = Distinctness { min_pixels: each(1, 16, 40) }
+  expect check_faces(beside_patch(16, black), rule: rule) succeeds
+  expect check_faces(beside_patch(15, black), rule: rule) fails :unknown_pattern(_)
+}
+
+test "a patch is judged by the measure's contrast, as the screen shows it" {
+  // This is 63 from white, but rgb565 shows it as 60.
+  faces = beside_patch(16, Color(255, 192, 255))
+  lower = Distinctness { min_contrast: 63 }
+  expect check_faces(faces, :xrgb8888) fails :unknown_pattern(_)
+  expect check_faces(faces, :xrgb8888, lower) succeeds
+  expect check_faces(faces, :rgb565, lower) fails :unknown_pattern(_)
+}
+
 // A face with one more row of black at the bottom.
 fn taller(face: Face) -> Face {
   Face {

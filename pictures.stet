@@ -33,6 +33,8 @@ pub fn Picture.flipped(self) -> Picture {
   Picture(@width, @height, (x, y) => @at(x, @height - 1 - y))
 }
 
+pub const magenta = Color(255, 0, 255)
+pub const white = Color(255, 255, 255)
 const square_size = 4
 
 // The unknown pattern repeats after this many rows or columns.
@@ -46,9 +48,10 @@ pub fn unknown_color(x: Int, y: Int) -> Color {
     result == Color(255, if (x % 8 < 4) == (y % 8 < 4) { 0 } else { 255 }, 255)
   }
 
-  is_magenta = (x / square_size + y / square_size) % 2 == 0
-  if is_magenta { Color(255, 0, 255) } else { Color(255, 255, 255) }
+  if is_magenta(x, y) { magenta } else { white }
 }
+
+pub fn is_magenta(x: Int, y: Int) -> Bool { (x / square_size + y / square_size) % 2 == 0 }
 
 test "a picture can be turned over either way" {
   picture = Picture(3, 2, (x, y) => Color(u8(10 * y + x), 0, 0))
