@@ -1,0 +1,109 @@
+// Times the setup of sets that are slow to compare, and fails if one takes far too long or gets the
+// wrong verdict. The limits are loose, since other tests may be running beside it.
+
+import trackcheck {
+  Checker, Color, Diagram, Distinctness, Face, Font, Glyph, Painter, Picture, Rect, Screen, State,
+  Symbol,
+}
+
+const black = Color(0, 0, 0)
+const red = Color(255, 0, 0)
+const green = Color(0, 255, 0)
+
+// What's set up along with the standard symbols.
+data Extras { symbols: List<Symbol> = [], fonts: List<Font>, background: Color = black }
+
+data Missed { what: Text }
+
+// Returns how long it took to make a diagram, its painter and its checker, or to refuse the set.
+fn set_up(name: Str, extras: Extras, expected: Str = "accepted") -> Duration {
+  symbols = trackcheck.standard_symbols() + extras.symbols
+  rule = Distinctness { background: extras.background }
+  start = Clock.monotonic()
+  var verdict = "accepted"
+  {
+    diagram = Diagram(Screen { width: 200, height: 100 }, symbols, [], rule, extras.fonts)
+    _ = (Painter(diagram), Checker(diagram))
+  } catch e {
+    verdict = "{e}"
+  }
+
+  time = Clock.monotonic() - start
+  Console.print("{name}: {time.ms()} ms")
+  if verdict != expected { fail Missed { what: "{name}: {verdict}" } }
+  time
+}
+
+fn expect_about_as_long(time: Duration, in_black: Duration) {
+  if time > in_black * 4 + 1s { fail Missed { what: "that took {time}, against {in_black}" } }
+}
+
+fn gray(level: u8) -> Color { Color(level, level, level) }
+
+// A square panel with a 32 by 32 lamp in its middle.
+fn panel(side: Int, color: Color, lamp: Color) -> Picture {
+  middle = Rect(side / 2 - 16, side / 2 - 16, 32, 32)
+  Picture(side, side, (x, y) => if middle.has(x, y) { lamp } else { color })
+}
+
+fn with_repeater(stop: Picture, proceed: Picture, background: Color = black) -> Extras {
+  repeater = Symbol("repeater", [
+    Face { state: :signal(:stop), picture: stop },
+    Face { state: :signal(:proceed), picture: proceed },
+  ])
+
+  Extras { symbols: [repeater], fonts: [trackcheck.standard_font()], background }
+}
+
+fn with_panel(color: Color, background: Color) -> Extras {
+  with_repeater(panel(200, color, red), panel(200, color, green), background)
+}
+
+// A copy of the ready-made font, with each picture redrawn.
+fn restyled_font(name: Str, restyle: fn(Picture) -> Picture) -> Font {
+  faces = trackcheck.standard_font().symbol.faces
+  glyphs = faces.filter_map(face => {
+    :character(character) = face.state else return none
+    Glyph { character, picture: restyle(face.picture) }
+  })
+
+  Font(name, glyphs, restyle(faces[glyphs.size].picture))
+}
+
+fn with_large_letters(background: Color) -> Extras {
+  large = restyled_font("large", picture => Picture(64, 96, (x, y) => picture.at(x / 4, y / 4)))
+  Extras { fonts: [trackcheck.standard_font(), large], background }
+}
+
+fn time_dark_pictures() {
+  on_black = set_up("a 64 by 96 font", with_large_letters(black))
+  expect_about_as_long(set_up("the same on gray 30", with_large_letters(gray(30))), on_black)
+
+  in_black = set_up("a black panel", with_panel(black, black))
+  expect_about_as_long(set_up("a panel of gray 56", with_panel(gray(56), black)), in_black)
+  expect_about_as_long(set_up("a black panel on gray 20", with_panel(black, gray(20))), in_black)
+}
+
+// Its stop shows a standard signal at proceed.
+fn with_false_repeater(color: Color) -> Extras {
+  signal = trackcheck.standard_symbols().first_where(symbol => symbol.name == "signal_right")
+    else panic("no such symbol")
+  proceed = signal.faces.first_where(face => face.state == State.signal(:proceed))
+    else panic("no such face")
+  stop = Picture(128, 128, (x, y) => {
+    if Rect(40, 56, 48, 16).has(x, y) { proceed.picture.at(x - 40, y - 56) } else { color }
+  })
+
+  with_repeater(stop, panel(128, color, green))
+}
+
+fn time_dark_refusal() {
+  refusal = "signal(proceed) of symbol signal_right looks too like signal(stop) of symbol repeater"
+  in_black = set_up("a lookalike on a black panel", with_false_repeater(black), refusal)
+  expect_about_as_long(set_up("and on gray 56", with_false_repeater(gray(56)), refusal), in_black)
+}
+
+fn main() {
+  time_dark_refusal()
+  time_dark_pictures()
+}
