@@ -254,6 +254,40 @@ test "setup judges near copies that have been moved as the model does" (seed: u6
   }
 }
 
+// These are all faint against gray 128 but the last two, and some clearly differ from each other.
+const grays = [128, 127, 65, 100, 164, 191, 64, 192]
+
+fn random_gray(edit rng: Rng, choices: Int) -> Color {
+  level = u8(grays[rng.below(choices)])
+  Color(level, level, level)
+}
+
+test "setup finds a near copy anywhere on a faint panel, as the model does" (
+  seed: u64,
+  format: Format,
+) {
+  set_time_limit(120s)
+  var rng = random.new(seed)
+  rule = Distinctness { min_pixels: 1 + rng.below(6), background: Color(128, 128, 128) }
+  choices = 6 + rng.below(3)
+  small = Picture(3 + rng.below(4), 4, (_, _) => random_gray(edit rng, choices))
+
+  // The copy may hang over an edge, and the panel has a few stray pixels.
+  (width, height, shade) = (small.width + rng.below(20), 3 + rng.below(4), random_gray(edit rng, 6))
+  (left, top) = (rng.below(width - small.width + 7) - 3, rng.below(height) - 1)
+  var panel = seen_through(Rect(-left, -top, width, height), small, shade)
+  for _ in 0..rng.below(3 * rule.min_pixels) {
+    panel.pixels[rng.below(width * height)] = random_gray(edit rng, grays.size)
+  }
+
+  var symbols: List<Symbol> = [
+    symbol_with(edit rng, :signal(:stop), small),
+    symbol_with(edit rng, :signal(:proceed), panel),
+  ]
+  rng.shuffle(edit symbols)
+  set_up_beside_model(format, rule, symbols)
+}
+
 const lenient = Distinctness { min_pixels: 1, min_contrast: 1 }
 
 fn acceptable_symbols(edit rng: Rng, format: Format) -> List<Symbol> {

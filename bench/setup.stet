@@ -1,6 +1,7 @@
 // Times the setup of sets that are slow to compare, and fails if one takes far too long or gets the
 // wrong verdict. The limits are loose, since other tests may be running beside it.
 
+import random { Rng }
 import trackcheck {
   Checker, Color, Diagram, Distinctness, Face, Font, Glyph, Painter, Picture, Rect, Screen, State,
   Symbol,
@@ -40,10 +41,17 @@ fn expect_about_as_long(time: Duration, in_black: Duration) {
 
 fn gray(level: u8) -> Color { Color(level, level, level) }
 
+fn lit(picture: Picture, lamp: Rect, color: Color) -> Picture {
+  Picture(picture.width, picture.height, (x, y) => if lamp.has(x, y) {
+    color
+  } else {
+    picture.at(x, y)
+  })
+}
+
 // A square panel with a 32 by 32 lamp in its middle.
 fn panel(side: Int, color: Color, lamp: Color) -> Picture {
-  middle = Rect(side / 2 - 16, side / 2 - 16, 32, 32)
-  Picture(side, side, (x, y) => if middle.has(x, y) { lamp } else { color })
+  lit(Picture(side, side, (_, _) => color), Rect(side / 2 - 16, side / 2 - 16, 32, 32), lamp)
 }
 
 fn with_repeater(stop: Picture, proceed: Picture, background: Color = black) -> Extras {
@@ -84,6 +92,45 @@ fn time_dark_pictures() {
   expect_about_as_long(set_up("a black panel on gray 20", with_panel(black, gray(20))), in_black)
 }
 
+// No two of these clearly differ.
+fn dark_color(edit rng: Rng) -> Color {
+  Color(u8(rng.below(64)), u8(rng.below(64)), u8(rng.below(64)))
+}
+
+// Panels of any dark colors, plain or speckled, on any dark background. The lamp can be anywhere,
+// and at stop it can be off, which leaves nothing that stands out.
+fn time_random_panels() {
+  for seed in 0..8 {
+    var rng = random.new(u64(seed))
+    (width, height) = (100 + rng.below(100), 100 + rng.below(100))
+    lamp = Rect(rng.below(width - 16), rng.below(height - 16), 16, 16)
+    (is_speckled, is_off) = (seed % 2 == 0, seed % 4 < 2)
+    (color, background) = (dark_color(edit rng), dark_color(edit rng))
+    dark = Picture(width, height, (_, _) => if is_speckled { dark_color(edit rng) } else { color })
+    plain = Picture(width, height, (_, _) => black)
+
+    stop = if is_off { copy dark } else { lit(dark, lamp, red) }
+    in_black =
+      set_up("panel {seed} in black", with_repeater(lit(plain, lamp, red), lit(plain, lamp, green)))
+    time = set_up("and in dark colors", with_repeater(stop, lit(dark, lamp, green), background))
+    expect_about_as_long(time, in_black)
+  }
+}
+
+// Its ink and its paper clearly differ from each other, but neither does from the background.
+fn time_faint_font() {
+  faint = restyled_font("faint", picture => {
+    Picture {
+      ..picture,
+      pixels: picture.pixels.map(color => if color == black { black } else { gray(70) }),
+    }
+  })
+
+  in_black = set_up("a font of gray 70", Extras { ..with_panel(black, black), fonts: [faint] })
+  time = set_up("the same on gray 30", Extras { ..with_panel(black, gray(30)), fonts: [faint] })
+  expect_about_as_long(time, in_black)
+}
+
 // Its stop shows a standard signal at proceed.
 fn with_false_repeater(color: Color) -> Extras {
   signal = trackcheck.standard_symbols().first_where(symbol => symbol.name == "signal_right")
@@ -104,6 +151,8 @@ fn time_dark_refusal() {
 }
 
 fn main() {
-  time_dark_refusal()
+  time_random_panels()
   time_dark_pictures()
+  time_faint_font()
+  time_dark_refusal()
 }
