@@ -53,11 +53,11 @@ pub fn Distinctness.check(self, format: Format, symbols: [Symbol]) fails TooAlik
   claim succeeds == @is_met_by(format, symbols)
 
   // Most of a symbol is blank, and reading that again for each comparison would make setup slow.
-  marks = symbols.map(symbol => @marks_by_face(symbol))
+  looks = symbols.map(symbol => @looks_by_face(format, symbol))
   for index, symbol in symbols {
     // One symbol's stop mustn't look like another symbol's proceed, any more than like its own.
     for other_index, other in symbols {
-      @check_pair(format, symbol, marks[index], other, marks[other_index])
+      @check_pair(format, symbol, looks[index], other, looks[other_index])
     }
 
     @check_against_pattern(format, symbol)
@@ -111,17 +111,18 @@ fn Distinctness.check_pair(
   self,
   format: Format,
   first: Symbol,
-  first_marks: [List<Mark>],
+  first_looks: [Look],
   second: Symbol,
-  second_marks: [List<Mark>],
+  second_looks: [Look],
 ) fails TooAlike {
-  proved require @are_marks_of(first_marks, first), @are_marks_of(second_marks, second)
+  proved require @are_looks_of(format, first_looks, first),
+    @are_looks_of(format, second_looks, second)
   claim succeeds == @separates(format, first, second)
 
   for a_index, a in first.faces {
     for b_index, b in second.faces {
       if a.state == b.state { continue }
-      if @look_alike(format, a.picture, first_marks[a_index], b.picture, second_marks[b_index]) {
+      if @look_alike(format, first_looks[a_index], second_looks[b_index]) {
         fail :states(
           SymbolState { symbol: first.name, state: a.state },
           SymbolState { symbol: second.name, state: b.state },

@@ -15,26 +15,39 @@ type Offset = Int where -65_536 <= it <= 65_536
 // A pixel of a picture that isn't the background.
 data Mark { x: u16, y: u16, color: Color }
 
-fn Distinctness.look_alike(
-  self,
-  format: Format,
-  a: Picture,
-  a_marks: [Mark],
-  b: Picture,
-  b_marks: [Mark],
-) -> Bool {
-  proved require a_marks == @marks(a), b_marks == @marks(b)
-  claim if a == b { result }
-  claim result == not @differ_everywhere(format, a, b)
+// A picture that's ready to be compared. A mark is bold if it clearly differs from the background,
+// and otherwise faint. The bold ones come first, since they're the ones that usually count.
+type Look { picture: read Picture, marks: List<Mark>, bold_count: Size }
+  where bold_count <= marks.size
 
-  prove if a == b { @differences_at(format, a, a_marks, b, b_marks, 0, 0) == 0 }
+fn Look.bold(self) -> [Mark] { @marks[..@bold_count] }
 
-  (columns, rows) = (a.width - b.width, a.height - b.height)
+fn Distinctness.look_alike(self, format: Format, a: Look, b: Look) -> Bool {
+  proved require @is_look_of(format, a, a.picture), @is_look_of(format, b, b.picture)
+  claim if a.picture == b.picture { result }
+  claim result == not @differ_everywhere(format, a.picture, b.picture)
+
+  if a.marks.size <= b.marks.size { @finds_match(format, a, b) } else { @finds_match(format, b, a) }
+}
+
+// A faint mark can only count where the other picture has a mark too. So b's are never read, and
+// it's quickest if a has the fewer marks.
+fn Distinctness.finds_match(self, format: Format, a: Look, b: Look) -> Bool {
+  proved require @is_look_of(format, a, a.picture), @is_look_of(format, b, b.picture)
+  claim result == not @differ_everywhere(format, a.picture, b.picture)
+
+  (columns, rows) = (a.picture.width - b.picture.width, a.picture.height - b.picture.height)
   for down in min(rows, 0) - max_shift..max(rows, 0) + max_shift + 1 {
-    invariant every above in min(rows, 0) - 2..down { @differ_along_row(format, a, b, above) }
+    invariant every above in min(rows, 0) - 2..down {
+      @differ_along_row(format, a.picture, b.picture, above)
+    }
 
     for right in min(columns, 0) - max_shift..max(columns, 0) + max_shift + 1 {
-      if @look_alike_at(format, a, a_marks, b, b_marks, right, down) { return true }
+      // b's bold marks are usually enough by themselves.
+      if not @look_alike_at(format, b.picture, b.bold(), a.picture, [], -right, -down) { continue }
+      if @look_alike_at(format, a.picture, a.marks, b.picture, b.bold(), right, down) {
+        return true
+      }
     }
   }
 
@@ -73,10 +86,24 @@ fn Distinctness.look_alike_at(
   true
 }
 
-fn Distinctness.marks_by_face(self, symbol: Symbol) -> List<List<Mark>> {
-  claim @are_marks_of(result, symbol)
+fn Distinctness.looks_by_face(self, format: Format, symbol: Symbol) -> List<Look> {
+  claim @are_looks_of(format, result, symbol)
 
-  symbol.faces.map(face => @marks(face.picture))
+  symbol.faces.map(face => @look(format, face.picture))
+}
+
+fn Distinctness.look(self, format: Format, picture: Picture) -> Look {
+  claim @is_look_of(format, result, picture)
+
+  all = @marks(picture)
+  var marks = all.filter(mark => @is_bold(format, mark))
+  bold_count = marks.size
+  marks.append(all.filter(mark => not @is_bold(format, mark)))
+  Look { picture, marks, bold_count }
+}
+
+fn Distinctness.is_bold(self, format: Format, mark: Mark) -> Bool {
+  @tells_apart(format, mark.color, @background)
 }
 
 fn Distinctness.marks(self, picture: Picture) -> List<Mark> {
@@ -109,9 +136,15 @@ fn Distinctness.color_at(self, picture: Picture, x: Int, y: Int) -> Color {
 
 spec fn Mark.place_in(self, picture: Picture) -> Int { @y * picture.width + @x }
 
-spec fn Distinctness.are_marks_of(self, marks: [List<Mark>], symbol: Symbol) -> Bool {
-  marks.size == symbol.faces.size
-    and every index, face in symbol.faces { marks[index] == @marks(face.picture) }
+spec fn Distinctness.are_looks_of(self, format: Format, looks: [Look], symbol: Symbol) -> Bool {
+  looks.size == symbol.faces.size
+    and every index, face in symbol.faces { @is_look_of(format, looks[index], face.picture) }
+}
+
+spec fn Distinctness.is_look_of(self, format: Format, look: Look, picture: Picture) -> Bool {
+  bold = @marks(picture).filter(mark => @is_bold(format, mark))
+  faint = @marks(picture).filter(mark => not @is_bold(format, mark))
+  look.picture == picture and look.marks == bold + faint and look.bold_count == bold.size
 }
 
 // Enough pixels clearly differ wherever one picture lies within the other, or up to 2 pixels from
