@@ -8,6 +8,7 @@ import trackcheck {
 }
 
 const black = Color(0, 0, 0)
+const white = Color(255, 255, 255)
 const red = Color(255, 0, 0)
 const green = Color(0, 255, 0)
 
@@ -150,7 +151,48 @@ fn time_dark_refusal() {
   expect_about_as_long(set_up("and on gray 56", with_false_repeater(gray(56)), refusal), in_black)
 }
 
+// Eight strokes, across or down, that are 2 pixels thick and 6 to 11 long.
+fn random_character(edit rng: Rng) -> Picture {
+  strokes = List.filled_by(8, _ => {
+    length = 6 + rng.below(6)
+    (width, height) = if rng.chance(0.5) { (length, 2) } else { (2, length) }
+    Rect(1 + rng.below(23 - width), 1 + rng.below(23 - height), width, height)
+  })
+
+  Picture(24, 24, (x, y) => if strokes.any(stroke => stroke.has(x, y)) { white } else { black })
+}
+
+// As many as the everyday kanji.
+fn random_characters() -> List<Picture> {
+  var rng = random.new(1)
+  List.filled_by(2136, _ => random_character(edit rng))
+}
+
+fn with_kanji(pictures: [Picture], background: Color = black) -> Extras {
+  glyphs = List.filled_by(pictures.size, index => Glyph {
+    character: Char.of(u32(0x4e00 + index)) else panic("not a character"),
+    picture: pictures[index],
+  })
+
+  unused = lit(Picture(24, 24, (_, _) => black), Rect(9, 9, 6, 6), gray(136))
+  Extras { fonts: [Font("kanji", glyphs, unused)], background }
+}
+
+fn expect_seconds(time: Duration) {
+  if time > 20s { fail Missed { what: "that took {time}" } }
+}
+
+fn time_large_fonts() {
+  var pictures = random_characters()
+  expect_seconds(set_up("2,136 characters", with_kanji(pictures)))
+
+  pictures[pictures.size - 1] = pictures[0]
+  refusal = "\"\u{4e00}\" of font kanji looks too like \"\u{5657}\" of font kanji"
+  expect_seconds(set_up("with the last like the first", with_kanji(pictures), refusal))
+}
+
 fn main() {
+  time_large_fonts()
   time_random_panels()
   time_dark_pictures()
   time_faint_font()
