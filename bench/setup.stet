@@ -151,21 +151,27 @@ fn time_dark_refusal() {
   expect_about_as_long(set_up("and on gray 56", with_false_repeater(gray(56)), refusal), in_black)
 }
 
-// Eight strokes, across or down, that are 2 pixels thick and 6 to 11 long.
-fn random_character(edit rng: Rng) -> Picture {
-  strokes = List.filled_by(8, _ => {
+data Style { strokes: Size = 8, ink: Color = white, paper: Color = black }
+
+// Strokes, across or down, that are 2 pixels thick and 6 to 11 long.
+fn random_character(edit rng: Rng, style: Style) -> Picture {
+  strokes = List.filled_by(style.strokes, _ => {
     length = 6 + rng.below(6)
     (width, height) = if rng.chance(0.5) { (length, 2) } else { (2, length) }
     Rect(1 + rng.below(23 - width), 1 + rng.below(23 - height), width, height)
   })
 
-  Picture(24, 24, (x, y) => if strokes.any(stroke => stroke.has(x, y)) { white } else { black })
+  Picture(24, 24, (x, y) => if strokes.any(stroke => stroke.has(x, y)) {
+    style.ink
+  } else {
+    style.paper
+  })
 }
 
 // As many as the everyday kanji.
-fn random_characters() -> List<Picture> {
+fn random_characters(style: Style = Style {}) -> List<Picture> {
   var rng = random.new(1)
-  List.filled_by(2136, _ => random_character(edit rng))
+  List.filled_by(2136, _ => random_character(edit rng, style))
 }
 
 fn with_kanji(pictures: [Picture], background: Color = black) -> Extras {
@@ -191,7 +197,17 @@ fn time_large_fonts() {
   expect_seconds(set_up("with the last like the first", with_kanji(pictures), refusal))
 }
 
+// A font mustn't be quick only if it's sparse, and white on pure black.
+fn time_other_large_fonts() {
+  dense = random_characters(Style { strokes: 20 })
+  expect_seconds(set_up("2,136 dense ones on gray 30", with_kanji(dense, gray(30))))
+
+  inverted = random_characters(Style { ink: black, paper: white })
+  expect_seconds(set_up("2,136 black ones in white cells", with_kanji(inverted)))
+}
+
 fn main() {
+  time_other_large_fonts()
   time_large_fonts()
   time_random_panels()
   time_dark_pictures()
