@@ -75,9 +75,10 @@ pub fn Checker.new(diagram: Diagram, margin: Margin = 0) -> Checker {
 fn masks_of(screen: Screen, symbol: Symbol) -> List<StateMask> {
   claim are_masks_of(result, screen, symbol)
 
+  essential = symbol.essential_rows(screen.format)
   symbol.faces.map(face => StateMask {
     state_number: face.state.number(),
-    mask: Mask(screen, symbol, face.picture),
+    mask: Mask(screen, symbol, essential, face.picture),
   })
 }
 

@@ -100,8 +100,10 @@ fn passes_on(format: Format, symbol: Symbol, picture: Picture, color: Color) -> 
 fn Distinctness.check_against_pattern(self, format: Format, symbol: Symbol) fails TooAlike {
   claim succeeds == @separates_from_pattern(format, symbol)
 
+  essential = symbol.essential_rows(format)
   for face in symbol.faces {
-    if @looks_unknown(format, symbol, face.picture) or @looks_checkered(format, face.picture) {
+    if @looks_unknown(format, symbol, essential, face.picture)
+        or @looks_checkered(format, face.picture) {
       fail :unknown_pattern(SymbolState { symbol: symbol.name, state: face.state })
     }
   }
@@ -134,22 +136,24 @@ fn Distinctness.check_pair(
 
 // Only essential pixels count here. They're all that the checker reads, so a state that differed
 // from the pattern only elsewhere would pass while it was covered.
-fn Distinctness.looks_unknown(self, format: Format, symbol: Symbol, picture: Picture) -> Bool {
+fn Distinctness.looks_unknown(
+  self,
+  format: Format,
+  symbol: Symbol,
+  essential: [List<Bool>],
+  picture: Picture,
+) -> Bool {
   require picture.width == symbol.width, picture.height == symbol.height
-
-  spec most_cells = if symbol.is_font { 32 } else { 1 }
-  claim result == any cell in 0..most_cells {
-    @unlike_unknown(format, symbol, picture, cell * symbol.width % 8, symbol.height) < @min_pixels
-  }
-
+  proved require symbol.has_essential_rows(format, essential)
+  claim result == not @is_unlike_covers(format, symbol, picture)
   claim result or differs_from_covers(format, symbol, picture)
 
-  prove every cell in 0..most_cells { cell * symbol.width % 8 == cell % 8 * symbol.width % 8 }
+  prove every cell in 0..32 { cell * symbol.width % 8 == cell % 8 * symbol.width % 8 }
 
   // A field has one cover, so its cells get different parts of the pattern, until that repeats.
   cells = if symbol.is_font { unknown_period } else { 1 }
   for cell in 0..cells {
-    if @looks_like_cover(format, symbol, picture, cell * symbol.width % unknown_period) {
+    if @looks_like_cover(format, symbol, essential, picture, cell * symbol.width % unknown_period) {
       return true
     }
   }
@@ -162,10 +166,12 @@ fn Distinctness.looks_like_cover(
   self,
   format: Format,
   symbol: Symbol,
+  essential: [List<Bool>],
   picture: Picture,
   left: Int,
 ) -> Bool {
   require picture.width == symbol.width, picture.height == symbol.height, 0 <= left < unknown_period
+  proved require symbol.has_essential_rows(format, essential)
   claim result == (@unlike_unknown(format, symbol, picture, left, symbol.height) < @min_pixels)
   claim result or differs_from_unknown(format, symbol, picture, left)
 
@@ -180,7 +186,7 @@ fn Distinctness.looks_like_cover(
           + @unlike_unknown_in_row(format, symbol, picture, left, y, x)
       invariant differing < @min_pixels
 
-      if not symbol.is_essential(format, x, y) { continue }
+      if not essential[y][x] { continue }
       differing += Int(@tells_apart(format, picture.at(x, y), unknown_color(left + x, y)))
       proof count_only_grows(self, format, symbol, picture, left, x + 1, y)
       if differing >= @min_pixels { return false }
@@ -262,7 +268,21 @@ spec fn differs_from_color(format: Format, symbol: Symbol, picture: Picture, col
 
 spec fn Distinctness.separates_from_pattern(self, format: Format, symbol: Symbol) -> Bool {
   every face in symbol.faces {
-    not @looks_unknown(format, symbol, face.picture) and @is_unlike_pattern(format, face.picture)
+    @is_unlike_covers(format, symbol, face.picture)
+      and differs_from_covers(format, symbol, face.picture)
+      and @is_unlike_pattern(format, face.picture)
+  }
+}
+
+// Enough essential pixels clearly differ from the cover, in whichever cell of a field.
+spec fn Distinctness.is_unlike_covers(
+  self,
+  format: Format,
+  symbol: Symbol,
+  picture: Picture,
+) -> Bool {
+  every cell in 0..if symbol.is_font { 32 } else { 1 } {
+    @unlike_unknown(format, symbol, picture, cell * symbol.width % 8, symbol.height) >= @min_pixels
   }
 }
 

@@ -25,8 +25,9 @@ pub spec fn Mask.accepts(self, bytes: [u8]) -> Bool {
   every block in @blocks { block.accepts(bytes) }
 }
 
-pub fn Mask.new(screen: Screen, symbol: Symbol, picture: Picture) -> Mask {
+pub fn Mask.new(screen: Screen, symbol: Symbol, essential: [List<Bool>], picture: Picture) -> Mask {
   require picture.width == symbol.width, picture.height == symbol.height
+  proved require symbol.has_essential_rows(screen.format, essential)
 
   // The rows of a wider symbol would run into each other, but no layout can use one.
   spec fits = symbol.width <= screen.width
@@ -44,7 +45,7 @@ pub fn Mask.new(screen: Screen, symbol: Symbol, picture: Picture) -> Mask {
     for x in 0..symbol.width {
       invariant if fits { mask.is_built_up_to(x, y, screen, symbol, picture) }
 
-      if not symbol.is_essential(format, x, y) { continue }
+      if not essential[y][x] { continue }
       mask.add_pixel(y * screen.stride() + x * format.pixel_bytes, format, picture.at(x, y))
     }
   }

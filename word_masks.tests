@@ -32,10 +32,11 @@ test "flipping one bit of the frame matters exactly when it's a visible bit of a
     }
   }
 
+  essential = symbol.essential_rows(screen.format)
   origin = screen.offset(left, top)
-  mask = Mask(screen, symbol, shaped(true))
+  mask = Mask(screen, symbol, essential, shaped(true))
   expect mask.matches(frame, origin)
-  expect not Mask(screen, symbol, shaped(false)).matches(frame, origin)
+  expect not Mask(screen, symbol, essential, shaped(false)).matches(frame, origin)
   for at in 0..frame.size {
     for bit in 0..8 {
       frame[at] ^= u8(1) << bit
