@@ -56,8 +56,8 @@ pub fn Distinctness.check(self, format: Format, symbols: [Symbol]) fails TooAlik
   looks = symbols.map(symbol => @looks_by_face(format, symbol))
   for index, symbol in symbols {
     // One symbol's stop mustn't look like another symbol's proceed, any more than like its own.
-    for other_index, other in symbols {
-      @check_pair(format, symbol, looks[index], other, looks[other_index])
+    for other in index..symbols.size {
+      @check_pair(format, symbol, looks[index], symbols[other], looks[other], other == index)
     }
 
     @check_against_pattern(format, symbol)
@@ -116,13 +116,17 @@ fn Distinctness.check_pair(
   first_looks: [Look],
   second: Symbol,
   second_looks: [Look],
+  is_one_symbol: Bool,
 ) fails TooAlike {
   proved require @are_looks_of(format, first_looks, first),
     @are_looks_of(format, second_looks, second)
+  proved require if is_one_symbol { first == second }
   claim succeeds == @separates(format, first, second)
 
   for a_index, a in first.faces {
-    for b_index, b in second.faces {
+    // Likeness goes both ways, so each two faces are compared once.
+    for b_index in (if is_one_symbol { a_index + 1 } else { 0 })..second.faces.size {
+      b = second.faces[b_index]
       if a.state == b.state { continue }
       if @look_alike(format, first_looks[a_index], second_looks[b_index]) {
         fail :states(
