@@ -1,6 +1,6 @@
 // Refuses symbol sets in which an operator could take one state for another.
 
-part margins, patches, proofs/likeness
+part lanes, margins, patches, proofs/likeness
 
 import ./colors { Color, Format }
 import ./geometry { Extent, Rect }

@@ -12,12 +12,12 @@ const max_shift = 2
 // The smallest picture can lie past the far edge of the largest, which a Coordinate can't reach.
 type Offset = Int where -65_536 <= it <= 65_536
 
-// A pixel of a picture that isn't the background.
-data Mark { x: u16, y: u16, color: Color }
+// A pixel of a picture that isn't the background. `shown` is its color as the lanes read it.
+data Mark { x: u16, y: u16, color: Color, shown: Spread }
 
 // A picture that's ready to be compared. A mark is bold if it clearly differs from the background,
 // and otherwise faint. The bold ones come first, since they're the ones that usually count.
-type Look { picture: read Picture, marks: List<Mark>, bold_count: Size }
+type Look { picture: read Picture, marks: List<Mark>, bold_count: Size, canvas: Canvas }
   where bold_count <= marks.size
 
 fn Look.bold(self) -> [Mark] { @marks[..@bold_count] }
@@ -37,16 +37,23 @@ fn Distinctness.finds_match(self, format: Format, a: Look, b: Look) -> Bool {
   claim result == not @differ_everywhere(format, a.picture, b.picture)
 
   (columns, rows) = (a.picture.width - b.picture.width, a.picture.height - b.picture.height)
+  end = max(columns, 0) + max_shift + 1
   for down in min(rows, 0) - max_shift..max(rows, 0) + max_shift + 1 {
     invariant every above in min(rows, 0) - 2..down {
       @differ_along_row(format, a.picture, b.picture, above)
     }
 
-    for right in min(columns, 0) - max_shift..max(columns, 0) + max_shift + 1 {
-      // b's bold marks are usually enough by themselves.
-      if not @look_alike_at(format, b.picture, b.bold(), a.picture, [], -right, -down) { continue }
-      if @look_alike_at(format, a.picture, a.marks, b.picture, b.bold(), right, down) {
-        return true
+    for first in min(columns, 0) - max_shift..end by lanes {
+      // Either picture's marks are nearly always enough by themselves.
+      if @differ_in_all_lanes(b.bold(), a.canvas, first, down)
+          or @differ_in_all_lanes(a.marks, b.canvas, -(first + lanes - 1), -down) {
+        continue
+      }
+
+      for right in first..min(first + lanes, end) {
+        if @look_alike_at(format, a.picture, a.marks, b.picture, b.bold(), right, down) {
+          return true
+        }
       }
     }
   }
@@ -95,18 +102,18 @@ fn Distinctness.looks_by_face(self, format: Format, symbol: Symbol) -> List<Look
 fn Distinctness.look(self, format: Format, picture: Picture) -> Look {
   claim @is_look_of(format, result, picture)
 
-  all = @marks(picture)
+  all = @marks(format, picture)
   var marks = all.filter(mark => @is_bold(format, mark))
   bold_count = marks.size
   marks.append(all.filter(mark => not @is_bold(format, mark)))
-  Look { picture, marks, bold_count }
+  Look { picture, marks, bold_count, canvas: @canvas(format, picture) }
 }
 
 fn Distinctness.is_bold(self, format: Format, mark: Mark) -> Bool {
   @tells_apart(format, mark.color, @background)
 }
 
-fn Distinctness.marks(self, picture: Picture) -> List<Mark> {
+fn Distinctness.marks(self, format: Format, picture: Picture) -> List<Mark> {
   // Each pixel that isn't the background is there, just once.
   claim result.size == picture.pixels.count(color => color != @background)
   claim every mark in result {
@@ -120,7 +127,12 @@ fn Distinctness.marks(self, picture: Picture) -> List<Mark> {
   var marks = List<Mark>()
   for at, color in picture.pixels {
     if color == @background { continue }
-    marks.push(Mark { x: u16(at % picture.width), y: u16(at / picture.width), color })
+    marks.push(Mark {
+      x: u16(at % picture.width),
+      y: u16(at / picture.width),
+      color,
+      shown: spread(format.shown(color)),
+    })
   }
 
   marks
@@ -142,8 +154,8 @@ spec fn Distinctness.are_looks_of(self, format: Format, looks: [Look], symbol: S
 }
 
 spec fn Distinctness.is_look_of(self, format: Format, look: Look, picture: Picture) -> Bool {
-  bold = @marks(picture).filter(mark => @is_bold(format, mark))
-  faint = @marks(picture).filter(mark => not @is_bold(format, mark))
+  bold = @marks(format, picture).filter(mark => @is_bold(format, mark))
+  faint = @marks(format, picture).filter(mark => not @is_bold(format, mark))
   look.picture == picture and look.marks == bold + faint and look.bold_count == bold.size
 }
 
@@ -163,7 +175,7 @@ spec fn Distinctness.differ_along_row(
 ) -> Bool {
   columns = a.width - b.width
   every right in min(columns, 0) - 2..=max(columns, 0) + 2 {
-    @differences_at(format, a, @marks(a), b, @marks(b), right, down) >= @min_pixels
+    @differences_at(format, a, @marks(format, a), b, @marks(format, b), right, down) >= @min_pixels
   }
 }
 

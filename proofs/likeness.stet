@@ -39,8 +39,8 @@ pub proof fn differing_pixel_exists(
     }
   }
 
-  spec a_marks = rule.marks(a.picture)
-  spec b_marks = rule.marks(b.picture)
+  spec a_marks = rule.marks(format, a.picture)
+  spec b_marks = rule.marks(format, b.picture)
   prove rule.differences_at(format, a.picture, a_marks, b.picture, b_marks, 0, 0) >= 1
 
   // So one of the marks is such a pixel.

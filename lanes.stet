@@ -1,0 +1,69 @@
+// Compares a picture's marks with another picture at several shifts at once, one in each lane of a
+// vector. That rules out nearly every shift quickly, and leaves the rest for an exact count.
+
+part of likeness
+
+const lanes = 8
+
+// A color as the screen shows it, with 10 bits for each channel, so that one subtraction compares
+// all three.
+type Spread = u32
+
+// A picture as the screen shows it. Each row has a vector's width of background at both ends, so
+// that a vector can hang over an edge.
+type Canvas { width: Extent, height: Extent, pixels: List<Spread> }
+  where pixels.size == (width + 2 * lanes) * height
+
+fn Distinctness.canvas(self, format: Format, picture: Picture) -> Canvas {
+  stride = picture.width + 2 * lanes
+  pixels = List.filled_by(stride * picture.height, at => {
+    spread(format.shown(@color_at(picture, at % stride - lanes, at / stride)))
+  })
+
+  Canvas { width: picture.width, height: picture.height, pixels }
+}
+
+// The colors from x and y to the right. Away from the picture, the first row's border stands in.
+inline fn Canvas.run_at(self, x: Int, y: Int) -> [Spread] {
+  is_near = -lanes <= x <= @width and 0 <= y < @height
+  start = if is_near { y * (@width + 2 * lanes) + x + lanes } else { 0 }
+  @pixels[start..start + lanes]
+}
+
+// Whether enough of these marks clearly differ from `other`, if they're moved `down`, and
+// `right` or any of the next 7 shifts to the right.
+simd fn Distinctness.differ_in_all_lanes(
+  self,
+  marks: [Mark],
+  other: Canvas,
+  right: Shift,
+  down: Shift,
+) -> Bool {
+  needed = u32.of(@min_pixels) else return false
+  var differing = [u32(0); lanes]
+  for index, mark in marks {
+    run = other.run_at(mark.x + right, mark.y + down)
+    for lane in 0..lanes {
+      differing[lane] = differing[lane] +% u32(are_apart(mark.shown, run[lane], @min_contrast))
+    }
+
+    // Testing this takes about as long as a mark does.
+    if index % 16 == 15 and differing.all(count => count >= needed) { return true }
+  }
+
+  differing.all(count => count >= needed)
+}
+
+type Shift = Int where -65_544 <= it <= 65_544
+
+fn spread(color: Color) -> Spread {
+  (u32(color.red) << 20) | (u32(color.green) << 10) | u32(color.blue)
+}
+
+// Whether some channel differs by at least `contrast`. Adding 512 less that to a channel's
+// difference sets its top bit just if it does, and never borrows from the next channel.
+inline fn are_apart(a: Spread, b: Spread, contrast: Contrast) -> Bool {
+  ones = spread(Color(1, 1, 1))
+  bias = u32(512 - contrast) * ones
+  (((a +% bias -% b) | (b +% bias -% a)) & (512 * ones)) != 0
+}
