@@ -5,6 +5,9 @@ part of likeness
 
 const lanes = 8
 
+// The first lane's offset, when the last lane's can be any Offset.
+type Shift = Int where -65_536 - lanes < it <= 65_536
+
 // A color as the screen shows it, with 10 bits for each channel, so that one subtraction compares
 // all three.
 type Spread = u32
@@ -15,6 +18,8 @@ type Canvas { width: Extent, height: Extent, pixels: List<Spread> }
   where pixels.size == (width + 2 * lanes) * height
 
 fn Distinctness.canvas(self, format: Format, picture: Picture) -> Canvas {
+  claim @is_canvas_of(format, result, picture)
+
   stride = picture.width + 2 * lanes
   pixels = List.filled_by(stride * picture.height, at => {
     spread(format.shown(@color_at(picture, at % stride - lanes, at / stride)))
@@ -39,12 +44,24 @@ simd fn Distinctness.differ_in_all_lanes(
   right: Shift,
   down: Shift,
 ) -> Bool {
+  require marks.size <= u32.max_value()
+  claim if result {
+    every lane in 0..lanes {
+      @apart_in_lane(marks, other, right, down, lane) >= @min_pixels
+    }
+  }
+
   needed = u32.of(@min_pixels) else return false
   var differing = [u32(0); lanes]
   for index, mark in marks {
+    invariant every lane in 0..lanes { differing[lane] <= index }
+    invariant every lane in 0..lanes {
+      differing[lane] <= @apart_in_lane(marks[..index], other, right, down, lane)
+    }
+
     run = other.run_at(mark.x + right, mark.y + down)
     for lane in 0..lanes {
-      differing[lane] = differing[lane] +% u32(are_apart(mark.shown, run[lane], @min_contrast))
+      differing[lane] += u32(are_apart(mark.shown, run[lane], @min_contrast))
     }
 
     // Testing this takes about as long as a mark does.
@@ -53,8 +70,6 @@ simd fn Distinctness.differ_in_all_lanes(
 
   differing.all(count => count >= needed)
 }
-
-type Shift = Int where -65_544 <= it <= 65_544
 
 fn spread(color: Color) -> Spread {
   (u32(color.red) << 20) | (u32(color.green) << 10) | u32(color.blue)
@@ -66,4 +81,28 @@ inline fn are_apart(a: Spread, b: Spread, contrast: Contrast) -> Bool {
   ones = spread(Color(1, 1, 1))
   bias = u32(512 - contrast) * ones
   (((a +% bias -% b) | (b +% bias -% a)) & (512 * ones)) != 0
+}
+
+spec fn Distinctness.is_canvas_of(self, format: Format, canvas: Canvas, picture: Picture) -> Bool {
+  stride = picture.width + 2 * lanes
+  canvas.width == picture.width
+    and canvas.height == picture.height
+    and every at, pixel in canvas.pixels {
+      pixel == spread(format.shown(@color_at(picture, at % stride - lanes, at / stride)))
+    }
+}
+
+spec fn Distinctness.apart_in_lane(
+  self,
+  marks: [Mark],
+  other: Canvas,
+  right: Shift,
+  down: Shift,
+  lane: Int,
+) -> Int {
+  require 0 <= lane < lanes
+
+  marks.count(
+    mark => are_apart(mark.shown, other.run_at(mark.x + right, mark.y + down)[lane], @min_contrast)
+  )
 }

@@ -1,6 +1,6 @@
 // Refuses symbol sets in which an operator could take one state for another.
 
-part lanes, margins, patches, proofs/likeness
+part lanes, margins, patches, proofs/likeness, proofs/margins, proofs/patches
 
 import ./colors { Color, Format }
 import ./geometry { Extent, Rect }
@@ -55,12 +55,23 @@ pub fn Distinctness.check(self, format: Format, symbols: [Symbol]) fails TooAlik
   // Most of a symbol is blank, and reading that again for each comparison would make setup slow.
   looks = symbols.map(symbol => @looks_by_face(format, symbol))
   for index, symbol in symbols {
+    invariant every done in 0..index {
+      @separates_from_pattern(format, symbols[done])
+        and every other in done..symbols.size { @separates(format, symbols[done], symbols[other]) }
+    }
+
     // One symbol's stop mustn't look like another symbol's proceed, any more than like its own.
     for other in index..symbols.size {
       @check_pair(format, symbol, looks[index], symbols[other], looks[other], other == index)
     }
 
     @check_against_pattern(format, symbol)
+  }
+
+  prove every a in symbols {
+    every b in symbols { @separates(format, a, b) }
+  } by {
+    separation_is_mutual(self, format, a, b)
   }
 
   for symbol in symbols {
@@ -124,6 +135,14 @@ fn Distinctness.check_pair(
   claim succeeds == @separates(format, first, second)
 
   for a_index, a in first.faces {
+    invariant every i in 0..a_index {
+      every j, b in second.faces {
+        (is_one_symbol and j <= i)
+          or first.faces[i].state == b.state
+          or @differ_everywhere(format, first.faces[i].picture, b.picture)
+      }
+    }
+
     // Likeness goes both ways, so each two faces are compared once.
     for b_index in (if is_one_symbol { a_index + 1 } else { 0 })..second.faces.size {
       b = second.faces[b_index]
@@ -135,6 +154,14 @@ fn Distinctness.check_pair(
         )
       }
     }
+  }
+
+  prove every a in first.faces {
+    every b in second.faces {
+      a.state == b.state or @differ_everywhere(format, a.picture, b.picture)
+    }
+  } by {
+    distinctness_is_mutual(self, format, a.picture, b.picture)
   }
 }
 
@@ -246,6 +273,8 @@ fn Distinctness.tells_apart(self, format: Format, a: Color, b: Color) -> Bool {
 }
 
 pub spec fn Distinctness.is_met_by(self, format: Format, symbols: [Symbol]) -> Bool {
+  opaque
+
   every symbol in symbols {
     @separates_from_pattern(format, symbol)
       and @separates_from_patches(format, symbol)
@@ -262,7 +291,12 @@ spec fn Distinctness.separates_from_blank(self, format: Format, symbol: Symbol) 
 }
 
 // Some essential pixel of the picture is stored differently from this color.
-spec fn differs_from_color(format: Format, symbol: Symbol, picture: Picture, color: Color) -> Bool {
+pub spec fn differs_from_color(
+  format: Format,
+  symbol: Symbol,
+  picture: Picture,
+  color: Color,
+) -> Bool {
   picture.width == symbol.width and picture.height == symbol.height and any y in 0..symbol.height {
     any x in 0..symbol.width {
       symbol.is_essential(format, x, y) and format.encode(picture.at(x, y)) != format.encode(color)

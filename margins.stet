@@ -18,7 +18,7 @@ data Mark { x: u16, y: u16, color: Color, shown: Spread }
 // A picture that's ready to be compared. A mark is bold if it clearly differs from the background,
 // and otherwise faint. The bold ones come first, since they're the ones that usually count.
 type Look { picture: read Picture, marks: List<Mark>, bold_count: Size, canvas: Canvas }
-  where bold_count <= marks.size
+  where bold_count <= marks.size <= u32.max_value()
 
 fn Look.bold(self) -> [Mark] { @marks[..@bold_count] }
 
@@ -27,6 +27,8 @@ fn Distinctness.look_alike(self, format: Format, a: Look, b: Look) -> Bool {
   claim if a.picture == b.picture { result }
   claim result == not @differ_everywhere(format, a.picture, b.picture)
 
+  prove if a.picture == b.picture { @differences(format, a.picture, b.picture, 0, 0) == 0 }
+  proof distinctness_is_mutual(self, format, a.picture, b.picture)
   if a.marks.size <= b.marks.size { @finds_match(format, a, b) } else { @finds_match(format, b, a) }
 }
 
@@ -44,13 +46,17 @@ fn Distinctness.finds_match(self, format: Format, a: Look, b: Look) -> Bool {
     }
 
     for first in min(columns, 0) - max_shift..end by lanes {
-      // Either picture's marks are nearly always enough by themselves.
-      if @differ_in_all_lanes(b.bold(), a.canvas, first, down)
-          or @differ_in_all_lanes(a.marks, b.canvas, -(first + lanes - 1), -down) {
-        continue
+      invariant every right in min(columns, 0) - 2..min(first, end) {
+        @differences(format, a.picture, b.picture, right, down) >= @min_pixels
       }
 
+      if @are_plainly_apart(format, a, b, first, down) { continue }
       for right in first..min(first + lanes, end) {
+        invariant every done in first..right {
+          @differences(format, a.picture, b.picture, done, down) >= @min_pixels
+        }
+
+        proof looks_count_the_same(self, format, a, b, right, down)
         if @look_alike_at(format, a.picture, a.marks, b.picture, b.bold(), right, down) {
           return true
         }
@@ -59,6 +65,39 @@ fn Distinctness.finds_match(self, format: Format, a: Look, b: Look) -> Bool {
   }
 
   false
+}
+
+// Whether either picture's marks are enough by themselves, at a vector's worth of shifts to the
+// right from `first`. They nearly always are.
+fn Distinctness.are_plainly_apart(
+  self,
+  format: Format,
+  a: Look,
+  b: Look,
+  first: Offset,
+  down: Offset,
+) -> Bool {
+  proved require @is_look_of(format, a, a.picture), @is_look_of(format, b, b.picture)
+  claim if result {
+    every right in first..min(first + lanes, 65_537) {
+      @differences(format, a.picture, b.picture, right, down) >= @min_pixels
+    }
+  }
+
+  last = first + lanes - 1
+  prove every right in first..min(first + lanes, 65_537) {
+    @apart_in_lane(b.bold(), a.canvas, first, down, right - first)
+        <= @differences(format, a.picture, b.picture, right, down)
+      and @apart_in_lane(a.marks, b.canvas, -last, -down, last - right)
+        <= @differences(format, a.picture, b.picture, right, down)
+  } by {
+    lane_counts_no_more(self, format, b, a, b.bold_count, first, down, right - first)
+    lane_counts_no_more(self, format, a, b, a.marks.size, -last, -down, last - right)
+    differences_are_mutual(self, format, a.picture, b.picture, right, down)
+  }
+
+  @differ_in_all_lanes(b.bold(), a.canvas, first, down)
+    or @differ_in_all_lanes(a.marks, b.canvas, -last, -down)
 }
 
 fn Distinctness.look_alike_at(
@@ -117,7 +156,13 @@ fn Distinctness.marks(self, format: Format, picture: Picture) -> List<Mark> {
   // Each pixel that isn't the background is there, just once.
   claim result.size == picture.pixels.count(color => color != @background)
   claim every mark in result {
-    mark.color != @background and mark.color == @color_at(picture, mark.x, mark.y)
+    mark.color != @background
+      and mark.color == @color_at(picture, mark.x, mark.y)
+      and mark.shown == spread(format.shown(mark.color))
+  }
+
+  claim every x: Int, y: Int {
+    marks_at(result, x, y) == Int(@color_at(picture, x, y) != @background)
   }
 
   claim every index in 1..result.size {
@@ -126,6 +171,11 @@ fn Distinctness.marks(self, format: Format, picture: Picture) -> List<Mark> {
 
   var marks = List<Mark>()
   for at, color in picture.pixels {
+    invariant every x: Int, y: Int {
+      marks_at(marks, x, y)
+        == Int(@color_at(picture, x, y) != @background and y * picture.width + x < at)
+    }
+
     if color == @background { continue }
     marks.push(Mark {
       x: u16(at % picture.width),
@@ -146,6 +196,10 @@ fn Distinctness.color_at(self, picture: Picture, x: Int, y: Int) -> Color {
   if 0 <= x < picture.width and 0 <= y < picture.height { picture.at(x, y) } else { @background }
 }
 
+spec fn marks_at(marks: [Mark], x: Int, y: Int) -> Int {
+  marks.count(mark => mark.x == x and mark.y == y)
+}
+
 spec fn Mark.place_in(self, picture: Picture) -> Int { @y * picture.width + @x }
 
 spec fn Distinctness.are_looks_of(self, format: Format, looks: [Look], symbol: Symbol) -> Bool {
@@ -156,12 +210,17 @@ spec fn Distinctness.are_looks_of(self, format: Format, looks: [Look], symbol: S
 spec fn Distinctness.is_look_of(self, format: Format, look: Look, picture: Picture) -> Bool {
   bold = @marks(format, picture).filter(mark => @is_bold(format, mark))
   faint = @marks(format, picture).filter(mark => not @is_bold(format, mark))
-  look.picture == picture and look.marks == bold + faint and look.bold_count == bold.size
+  look.picture == picture
+    and look.marks == bold + faint
+    and look.bold_count == bold.size
+    and @is_canvas_of(format, look.canvas, picture)
 }
 
 // Enough pixels clearly differ wherever one picture lies within the other, or up to 2 pixels from
 // there.
 spec fn Distinctness.differ_everywhere(self, format: Format, a: Picture, b: Picture) -> Bool {
+  opaque
+
   rows = a.height - b.height
   every down in min(rows, 0) - 2..=max(rows, 0) + 2 { @differ_along_row(format, a, b, down) }
 }
@@ -175,8 +234,21 @@ spec fn Distinctness.differ_along_row(
 ) -> Bool {
   columns = a.width - b.width
   every right in min(columns, 0) - 2..=max(columns, 0) + 2 {
-    @differences_at(format, a, @marks(format, a), b, @marks(format, b), right, down) >= @min_pixels
+    @differences(format, a, b, right, down) >= @min_pixels
   }
+}
+
+spec fn Distinctness.differences(
+  self,
+  format: Format,
+  a: Picture,
+  b: Picture,
+  right: Offset,
+  down: Offset,
+) -> Int {
+  opaque
+
+  @differences_at(format, a, @marks(format, a), b, @marks(format, b), right, down)
 }
 
 // How many pixels clearly differ: those where a has a mark, and then those where only b has.

@@ -5,7 +5,7 @@ import unicode
 import ./colors { Color, byte_at }
 import ./geometry { Rect }
 import ./layout { Diagram }
-import ./likeness { differing_pixel_exists }
+import ./likeness { differing_pixel_exists, differs_from_color, patch_pixel_differs }
 import ./pictures { Picture, unknown_color }
 import ./screens { Screen }
 import ./signaling { State }
@@ -155,6 +155,51 @@ pub proof fn blank_shows_no_state(diagram: Diagram, frame: [u8], element: Int, s
       or is_filled(diagram.screen, frame, area, diagram.distinctness.background) {
     not shows_state(diagram, frame, element, state)
   }
+
+  fill_shows_no_state(diagram, frame, element, state, Color(0, 0, 0))
+  fill_shows_no_state(diagram, frame, element, state, diagram.distinctness.background)
+}
+
+proof fn fill_shows_no_state(
+  diagram: Diagram,
+  frame: [u8],
+  element: Int,
+  state: State,
+  color: Color,
+) {
+  require 0 <= element < diagram.placements.size, diagram.placements[element].cells is none
+  require color == Color(0, 0, 0) or color == diagram.distinctness.background
+
+  spec area = diagram.placements[element].area
+  claim if is_filled(diagram.screen, frame, area, color) {
+    not shows_state(diagram, frame, element, state)
+  }
+
+  spec symbol = diagram.symbols[diagram.placements[element].symbol_index]
+  prove not symbol.is_font and area.width == symbol.width and area.height == symbol.height
+  prove every face in symbol.faces {
+    if is_filled(diagram.screen, frame, area, color) {
+      not shows_picture(diagram.screen, frame, area.x, area.y, symbol, face.picture)
+    }
+  } by {
+    prove differs_from_color(diagram.screen.format, symbol, face.picture, color)
+    fill_shows_no_picture(diagram.screen, frame, area, symbol, face.picture, color)
+  }
+}
+
+proof fn fill_shows_no_picture(
+  screen: Screen,
+  frame: [u8],
+  area: Rect,
+  symbol: Symbol,
+  picture: Picture,
+  color: Color,
+) {
+  require area.width == symbol.width,
+    area.height == symbol.height,
+    is_filled(screen, frame, area, color)
+  require differs_from_color(screen.format, symbol, picture, color)
+  claim not shows_picture(screen, frame, area.x, area.y, symbol, picture)
 }
 
 // No picture of a diagram holds an 8 by 8 patch of the unknown pattern, whatever surrounds it. The
@@ -173,6 +218,8 @@ pub proof fn holds_no_unknown_patch(diagram: Diagram, symbol: Symbol, face: Face
         }
       }
     }
+  } by {
+    patch_pixel_differs(diagram.distinctness, format, picture, left, top, right, down)
   }
 }
 

@@ -41,6 +41,9 @@ pub proof fn differing_pixel_exists(
 
   spec a_marks = rule.marks(format, a.picture)
   spec b_marks = rule.marks(format, b.picture)
+  prove rule.differ_everywhere(format, a.picture, b.picture)
+  prove rule.differ_along_row(format, a.picture, b.picture, 0)
+  prove rule.differences(format, a.picture, b.picture, 0, 0) >= 1
   prove rule.differences_at(format, a.picture, a_marks, b.picture, b_marks, 0, 0) >= 1
 
   // So one of the marks is such a pixel.
