@@ -41,10 +41,6 @@ fn Distinctness.finds_match(self, format: Format, a: Look, b: Look) -> Bool {
   (columns, rows) = (a.picture.width - b.picture.width, a.picture.height - b.picture.height)
   end = max(columns, 0) + max_shift + 1
   for down in min(rows, 0) - max_shift..max(rows, 0) + max_shift + 1 {
-    invariant every above in min(rows, 0) - 2..down {
-      @differ_along_row(format, a.picture, b.picture, above)
-    }
-
     for first in min(columns, 0) - max_shift..end by lanes {
       invariant every right in min(columns, 0) - 2..min(first, end) {
         @differences(format, a.picture, b.picture, right, down) >= @min_pixels

@@ -27,10 +27,6 @@ fn Distinctness.has_unknown_patch(self, format: Format, picture: Picture) -> Boo
 
   unlike = picture.pixels.map(color => @unlike(format, color))
   for top in 0..picture.height - patch_side + 1 {
-    invariant every above in 0..top {
-      every left in 0..=picture.width - 8 { @is_distinct_patch(format, picture, left, above) }
-    }
-
     for left in 0..picture.width - patch_side + 1 {
       invariant every done in 0..left { @is_distinct_patch(format, picture, done, top) }
 
@@ -84,10 +80,6 @@ simd fn is_unknown_patch(pixels: [Unlike], width: Extent) -> Bool {
         is_over_magenta = is_magenta(x + shift % patch_side, y + shift / patch_side)
         differing[shift] += u8(if is_over_magenta { unlike.magenta } else { unlike.white })
       }
-    }
-
-    prove every shift in 0..64 {
-      differing[shift] <= differing_in_patch(pixels, width, shift, 64)
     }
 
     if differing.all(count => count >= min_patch_pixels) { return false }

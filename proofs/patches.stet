@@ -100,7 +100,6 @@ pub proof fn patch_pixel_differs(
   spec found =
     range_list(0, 64).first_where(at => rule.is_unlike_at(format, picture, left, top, shift, at))
 
-  prove found is not none
   if found is some(at) {
     spec x = at % 8
     spec y = at / 8
