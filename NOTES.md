@@ -1,7 +1,7 @@
 # Notes
 
 ## Open questions
-- Should a margin ever be drawn over a neighbor? The margin's ticket asks for every pixel within the margin, but elements may touch, and there that would break rules 4, 5 and 7: it would spoil a neighbor that had passed, with no alarm, or put shifted squares on one that had failed. The rules win, so a margin goes around every other element's rectangle. The price is that a stray part of a misplaced symbol stays visible if it lands on a neighbor that still passes.
+None.
 
 ## Rules that must always hold
 Rules 1 to 7 hold for a text field as they do for a symbol. In rules 5 and 6, each of a font's characters counts as a state, and so does "unused".
