@@ -34,5 +34,6 @@ Rules 1 to 7 hold for a text field as they do for a symbol. In rules 5 and 6, ea
 - Each state has to be as distinct from the unknown pattern as from another state: both in its essential pixels, and as a whole against every shift of the pattern. So by default an all-white picture of 5 × 5 or less is refused.
 - A symbol's or font's picture is also too like the unknown pattern if any 8 × 8 patch wholly inside it has fewer than 16 pixels that clearly differ from the pattern, wherever the squares start. That's by the diagram's contrast, but the 16 is fixed, and the pixels needn't be essential. A picture that's under 8 pixels wide or high has no such patch.
 - A symbol is refused if, in some state, its essential pixels are all black, or all the background's color, as the screen's format stores them. A state that has some of each is accepted. Fonts are exempt.
+- A set that breaks several rules gets one error. A patch of the pattern or a blank state is only reported if no other likeness is found.
 - A field's cover starts at the field's corner, so its cells can get different parts of the pattern. A font's pictures have to be distinct in their essential pixels from each part that a cell could get.
 - Widths and heights go up to 65,535, as a display mode's do. Coordinates go that far either side of 0, and a row's padding up to that many bytes.

@@ -11,7 +11,7 @@ Add it with `stet add PATH/TO/THIS/FOLDER rail/trackcheck`.
 import rail/trackcheck { Checker, Color, Diagram, Element, Painter, Rect, Screen, State }
 
 fn main() {
-  // Set up once. This fails if two states look too much alike, or the layout is unsound.
+  // Set up once. This fails if a state could be misread, or the layout is unsound.
   screen = Screen { width: 640, height: 480, format: :xrgb8888 }
   layout = [
     Element { name: "T1", symbol: "track", x: 16, y: 32 },
@@ -119,27 +119,42 @@ fn main() {
 - Two pictures are distinct if at least 16 pixels differ by at least 64 of 255 in red, green or blue, as the screen's format shows them. That's no model of eyesight: 16 dark blue pixels are enough to separate two 99 × 99 pictures. An installation may choose its own numbers in `Distinctness`.
 - Two states have to stay distinct when one is shifted by up to 2 pixels each way. Longer shifts aren't compared, so a symbol can show its state by position: an 8 × 8 lamp that moves 3 pixels is accepted.
 - A small white lamp, such as a 5 × 5 one on black, is refused as too like the unknown pattern, since about half of it lies under white squares.
+- A picture is also refused if any 8 × 8 patch wholly inside it has fewer than 16 pixels that clearly differ from the unknown pattern, wherever its squares start. That goes by your contrast, but the 16 is fixed. It catches magenta and white squares of 3, 5 or 8 pixels, but misses other likenesses, such as squares of 2 pixels.
+- A symbol is refused if a state's essential pixels are all black, or all the background's color, since it would pass on a blank screen. So draw an unlit lamp in dark gray. But a state whose essential pixels are all of any other one color is accepted, and passes under an overlay of that color.
+- A font may have blank pictures. An empty field passes on a dead screen if its font's unused picture is blank.
+- In a small font, a character from outside it can pass, as "E" does for "F" in a font of only "F" and "P".
 - Only essential pixels are checked, so a stray copy of a symbol raises no alarm, unless it spoils another symbol. A misplaced symbol is covered where it belongs and as far as the margin, which is at most 16 pixels. Whatever landed further away stays on the screen.
 - For the same reason, a standard switch may pass for the track or bend that belongs there, if its line runs the same way with the same occupancy. Nor does the checker notice if your own renderer or an overlay changes the background.
 - A margin never covers another element. So a stray part stays on the screen if it lands on a neighbor and misses that one's essential pixels. To rule that out, leave a gap as wide as the margin around each signal.
 - A margin hides whatever else is there, including your overlays.
+- Part of an old cover can stay around an element that passes, if only its essential pixels were drawn again.
 - There's no smallest symbol, so with no margin, the cover of one that's 4 × 4 or less is plain magenta.
 
 ## Demo and speed
     stet run demo/main.stet -- tmp/frames
     stet build bench/main.stet -o tmp/bench && tmp/bench
+    stet build bench/setup.stet -o tmp/setup && tmp/setup
 
-The demo runs a junction through each kind of fault, including a stale train number, prints the alarms, and saves the frames as PPM images. The benchmark packs a screen with symbols or with fields. These times are from one core:
+The demo runs a junction through each kind of fault, including a stale train number, prints the alarms, and saves the frames as PPM images. The first benchmark packs a screen with symbols or with fields. These times are from one core:
 
 | Screen | Elements | Setup | Draw | Check, all pass | Check and cover, all fail |
 |-|-|-|-|-|-|
-| 1920 × 1080 | 1,320 symbols | 40 ms | 1.4 ms | 0.27 ms | 0.9 ms |
-| 3840 × 2160 | 5,360 symbols | 40 ms | 8.5 ms | 1.9 ms | 5.2 ms |
-| 1920 × 1080 | 1,350 four-cell fields | 250 ms | 2 ms | 0.6 ms | 1.4 ms |
+| 1920 × 1080 | 1,320 symbols | 15 ms | 1.4 ms | 0.27 ms | 0.9 ms |
+| 3840 × 2160 | 5,360 symbols | 30 ms | 8.5 ms | 1.9 ms | 5.2 ms |
+| 1920 × 1080 | 1,350 four-cell fields | 30 ms | 2 ms | 0.6 ms | 1.4 ms |
 
 Those are with no margin. With one of 16, checking and covering these packed screens takes up to a quarter longer.
 
-Setup compares every pair of elements, so its time grows with the square of their number. A checker with a margin compares them again, which adds about 55 ms for 5,360. It also slides pictures over each other, which can take seconds if their sizes differ by hundreds of pixels, or if fonts have hundreds of characters.
+Setup compares every pair of elements, so its time grows with the square of their number. A checker with a margin compares them again, which adds about 55 ms for 5,360. Setup also slides every two pictures over each other, so its time grows with the square of a font's characters, and with how much the pictures' sizes differ. The second benchmark times that, on one core with AVX2:
+
+| The standard symbols, and | Setup |
+|-|-|
+| The standard font, and a lamp on a 200 × 200 panel that's black or dark gray | 0.1 s |
+| The standard font, and a copy in cells of 64 × 96, on black or gray 30 | 0.15 s |
+| A font of 2,136 characters in cells of 24 × 24, white on black | 2.5 s |
+| As many black characters in white cells | 5 s |
+
+Looking for patches of the unknown pattern takes about 0.1 s for each million pixels of the pictures.
 
 ## What's proved
 These hold for every screen, symbol set, font, layout, margin and frame. rules.stet says what they mean in pixels, and `stet prove --list-claims` lists the claims.
@@ -149,6 +164,7 @@ These hold for every screen, symbol set, font, layout, margin and frame. rules.s
 - A field passes exactly when its state is a text that fits, its font has each character, and every essential pixel of every cell is right, including the unused cells.
 - No element is skipped. Each one that fails gets one alarm, in the layout's order, with the right reason.
 - No frame passes for two states of one element, or for two texts of one field. So an element that still shows an earlier, different state always fails.
+- No symbol passes, in any state, where its whole place is black, or its whole place is the background. That doesn't go for a field.
 - A frame gets the same alarms, whatever the margin.
 - A check always finishes, and never panics. It gives an error exactly when the frame's size or the number of states is wrong.
 
@@ -164,9 +180,12 @@ These hold for every screen, symbol set, font, layout, margin and frame. rules.s
   - Two pictures for different states are too alike, even if they belong to different symbols. They're compared in every position where they overlap as much as they can, and up to 2 pixels each way from there. Whatever lies beyond a picture's edges counts as background.
   - A picture and its cover are too alike in the essential pixels. For a font, that's in any cell that a field can have.
   - A whole picture and the checkerboard are too alike, wherever the squares start.
+  - An 8 × 8 patch of a picture has fewer than 16 pixels that clearly differ from the checkerboard, wherever the squares start.
+  - A symbol has a state whose essential pixels are all stored as black, or all as the background. Fonts are exempt.
   - Two of the symbols and fonts share a name, a field's font is missing, or another element's symbol is.
   - A field doesn't have 1 to 32 cells.
   - An element isn't wholly on the screen, or overlaps another.
+- No picture of an accepted symbol or font holds an 8 × 8 patch of the unknown pattern, whatever surrounds it.
 - `Symbol` succeeds exactly when it's given two or more pictures of one size, each for a different state, and none for a text, a character or "unused".
 - `Font` succeeds exactly when it's given at least one character, none twice, and pictures of one size. It keeps each picture for the character that it was given for.
 - Making a `Diagram`, or a `Checker` with any `Margin`, never panics.
@@ -186,6 +205,7 @@ These hold for every screen, symbol set, font, layout, margin and frame. rules.s
 - That the painter draws each symbol and field in its place and state, so that a frame with no fault passes, and fills the rest with its background.
 - That `Picture` keeps the colors that it's given, and that `mirrored` and `flipped` turn them the right way.
 - The defaults of 16 pixels, 64 of 255, a black background and no margin, that a `Margin` goes from 0 to 16, and which error a refusal gives.
+- That dark pictures set up about as fast as black ones, and a font of 2,136 characters in seconds. test/setup_times.sh times them.
 - `Screen.fill`, the simulated faults and screenshots.
 
 Refusals, alarms and covers are also compared with a plain model (model.tests), which shares no code with the package. It runs on random symbols of up to 80 × 46 pixels and 17 states, on an HD screen that's packed with standard symbols, and on symbols 65,535 pixels wide or high. It also runs on random fonts, in fields of up to 32 cells. Each of those frames is checked with no margin and with a random one, and scattered symbols with every margin. Other tests spoil each pixel of each standard symbol in turn, and each pixel of a field.

@@ -1,4 +1,5 @@
-// Refuses symbol sets in which an operator could take one state for another.
+// Refuses symbol sets in which an operator could take one state for another, for the unknown
+// pattern or for a blank screen.
 
 part lanes, margins, patches, proofs/likeness, proofs/margins, proofs/patches
 
@@ -52,7 +53,7 @@ TooAlike is Shown {
 pub fn Distinctness.check(self, format: Format, symbols: [Symbol]) fails TooAlike {
   claim succeeds == @is_met_by(format, symbols)
 
-  // Most of a symbol is blank, and reading that again for each comparison would make setup slow.
+  // Each picture is compared with every other, so it's made ready just once.
   looks = symbols.map(symbol => @looks_by_face(format, symbol))
   for index, symbol in symbols {
     invariant every done in 0..index {
