@@ -208,7 +208,7 @@ These hold for every screen, symbol set, font, layout, margin and frame. rules.s
 - That dark pictures set up about as fast as black ones, and a font of 2,136 characters in seconds. test/setup_times.sh times them.
 - `Screen.fill`, the simulated faults and screenshots.
 
-Refusals, alarms and covers are also compared with a plain model (model.tests), which shares no code with the package. It runs on random symbols of up to 80 × 46 pixels and 17 states, on an HD screen that's packed with standard symbols, and on symbols 65,535 pixels wide or high. It also runs on random fonts, in fields of up to 32 cells. Each of those frames is checked with no margin and with a random one, and scattered symbols with every margin. Other tests spoil each pixel of each standard symbol in turn, and each pixel of a field.
+Refusals, alarms and covers are also compared with a plain model (test/model.tests), which shares no code with the package. It runs on random symbols of up to 80 × 46 pixels and 17 states, on an HD screen that's packed with standard symbols, and on symbols 65,535 pixels wide or high. It also runs on random fonts, in fields of up to 32 cells. Each of those frames is checked with no margin and with a random one, and scattered symbols with every margin. Other tests spoil each pixel of each standard symbol in turn, and each pixel of a field.
 
 ## What's checked at run time
 `Screen.pixel`, `set_pixel`, `Picture.at` and the like panic if they're given a position that's out of range, or a frame of the wrong size. In the code that's only tested, so does an index or a sum that the compiler couldn't prove safe.

@@ -1,6 +1,6 @@
 import ./colors { Color, Format }
 import ./painting { Painter }
-import ./samples { green, lamp, lamp_at, red, sketch }
+import ./test/samples { green, lamp, lamp_at, red, sketch }
 
 const screen_17 = Screen { width: 17, height: 9 }
 const both_stop: List<State> = [:signal(:stop), :signal(:stop)]

@@ -1,5 +1,5 @@
 import ./layout { Element }
-import ./samples { lamp, lamp_at }
+import ./test/samples { lamp, lamp_at }
 import ./screens { Screen }
 
 // The first lamp's cover, as how many of its parts have each pixel.

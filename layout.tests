@@ -1,5 +1,5 @@
 import ./pictures { Picture }
-import ./samples { field_at, green, lamp, lamp_at, lit, red, squares }
+import ./test/samples { field_at, green, lamp, lamp_at, lit, red, squares }
 import ./symbol_set { Glyph }
 
 const screen = Screen { width: 24, height: 24 }

@@ -1,5 +1,7 @@
 import ./geometry { Extent, Rect }
-import ./samples { black, blue, green, lit, red, solid, square, square_glyph, squares, verdict }
+import ./test/samples {
+  black, blue, green, lit, red, solid, square, square_glyph, squares, verdict,
+}
 import ./signaling { Aspect }
 import ./symbol_set { Font, Glyph }
 

@@ -1,7 +1,7 @@
 import ./checking { Checker }
 import ./layout { Element }
 import ./likeness { Distinctness, TooAlike }
-import ./samples { black, blue, green, lamp, lamp_at, red, sketch, solid }
+import ./test/samples { black, blue, green, lamp, lamp_at, red, sketch, solid }
 import ./symbol_set { Face, Font, Glyph }
 
 fn two_lamps(screen: Screen) -> Painter {

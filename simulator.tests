@@ -1,5 +1,5 @@
 import ./colors { Format }
-import ./samples { green, red, sketch }
+import ./test/samples { green, red, sketch }
 
 // The last frame was all green, and this one has a red square in its top left corner.
 fn sketch_with(fault: Fault) -> Text {

@@ -1,5 +1,5 @@
 import ./colors { Color }
-import ./samples { blue, green, lit, red, square, square_glyph }
+import ./test/samples { blue, green, lit, red, square, square_glyph }
 
 test "a symbol needs two or more states, with one picture each, all of one size" {
   expect Symbol("a", []) fails :too_few_states("a")

@@ -1,7 +1,7 @@
 // Compares the whole package with the model, on random symbols, layouts, states and faults.
 
 import random { Rng }
-import ./model { symbol_of }
+import ./test/model { symbol_of }
 import ./pictures { unknown_color }
 
 // These include the unknown pattern's colors, and some that only just differ.

@@ -1,5 +1,5 @@
 import ./colors { Format }
-import ./samples { black, green, red }
+import ./test/samples { black, green, red }
 import ./symbol_set { Face }
 
 // Each # is essential. They include the first pixel and the last, and a run longer than a block.

@@ -1,6 +1,6 @@
 // Covers that reach past their elements, as a caller sees them.
 
-import ../samples { black }
+import ./samples { black }
 import ../trackcheck {
   Alarm, Checker, Color, Coordinate, Diagram, Element, Format, Margin, Painter, Rect, Screen,
   SimulatedScreen, State,

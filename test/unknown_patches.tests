@@ -1,6 +1,6 @@
 // Pictures that hold a patch of the unknown pattern, or of squares like it, as a caller sees them.
 
-import ../samples { black, green, verdict }
+import ./samples { black, green, verdict }
 import ../trackcheck { Color, Face, Font, Format, Glyph, Picture, Rect, Symbol }
 
 const magenta = Color(255, 0, 255)

@@ -1,6 +1,6 @@
 // Text fields, from setup to the checked frame, as a caller sees them.
 
-import ../samples { black, field_at, squares }
+import ./samples { black, field_at, squares }
 import ../trackcheck {
   Alarm, Checker, Color, Coordinate, Diagram, Element, Format, LayoutError, Painter, Rect, Screen,
   State,

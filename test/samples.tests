@@ -1,13 +1,13 @@
 // Samples that the tests of several modules share.
 
-import ./colors { Color, Format }
-import ./geometry { Coordinate, Extent }
-import ./layout { Diagram, Element }
-import ./likeness { Distinctness }
-import ./pictures { Picture }
-import ./screens { Screen }
-import ./signaling { Aspect }
-import ./symbol_set { Face, Font, Glyph, Symbol }
+import ../colors { Color, Format }
+import ../geometry { Coordinate, Extent }
+import ../layout { Diagram, Element }
+import ../likeness { Distinctness }
+import ../pictures { Picture }
+import ../screens { Screen }
+import ../signaling { Aspect }
+import ../symbol_set { Face, Font, Glyph, Symbol }
 
 pub const black = Color(0, 0, 0)
 pub const red = Color(255, 0, 0)

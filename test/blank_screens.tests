@@ -1,6 +1,6 @@
 // States that a dead screen could pass for, as a caller sees them.
 
-import ../samples { black, green, red, verdict }
+import ./samples { black, green, red, verdict }
 import ../trackcheck {
   Alarm, Checker, Color, Diagram, Element, Face, Font, Format, Glyph, Painter, Picture, Rect,
   Screen, State, Symbol,

@@ -1,7 +1,7 @@
 // A slow, plain version of the rules, which works a pixel at a time. It reads the package's data,
 // but calls none of its functions, so that one mistake can't be in both.
 
-import ./trackcheck { Color, Distinctness, Element, Format, Picture, Screen, State, Symbol }
+import ../trackcheck { Color, Distinctness, Element, Format, Picture, Screen, State, Symbol }
 
 // What's left of a color in a format, as red, green and blue from 0 to 255.
 fn seen(format: Format, color: Color) -> [Int; 3] {
