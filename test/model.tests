@@ -1,7 +1,9 @@
 // A slow, plain version of the rules, which works a pixel at a time. It reads the package's data,
 // but calls none of its functions, so that one mistake can't be in both.
 
-import ../trackcheck { Color, Distinctness, Element, Format, Picture, Screen, State, Symbol }
+import ../trackcheck {
+  Color, Diagram, Distinctness, Element, Format, Picture, Screen, State, Symbol,
+}
 
 // What's left of a color in a format, as red, green and blue from 0 to 255.
 fn seen(format: Format, color: Color) -> [Int; 3] {
@@ -97,6 +99,19 @@ pub fn cover(
       if screen.format is :xrgb8888 { frame[start + 3] = 0 }
     }
   }
+}
+
+// A copy of the frame, with every element covered.
+pub fn all_covered(
+  diagram: Diagram,
+  elements: [Element],
+  frame: [u8],
+  margin: Int = 0,
+) -> List<u8> {
+  var covered = copy frame
+  all = List.filled_by(elements.size, index => Size(index))
+  cover(diagram.screen, edit covered, elements, diagram.symbols, all, margin)
+  covered
 }
 
 pub fn symbol_of(element: Element, symbols: [Symbol]) -> read Symbol {

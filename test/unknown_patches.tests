@@ -57,7 +57,7 @@ test "the cover's checkerboard is refused under a blank row, or inside a blank b
   expect verdict([], symbols, each(Format.all), background) == unknown
 }
 
-test "so is a character that's the checkerboard under a blank row" {
+test "a character that's the cover's checkerboard under a blank row is refused" {
   area = Rect(0, 1, 16, 24)
   glyph = Glyph { character: '?', picture: framed(16, 25, area, black, (x, y) => squares(4, x, y)) }
   font = Font("mine", [glyph], framed(16, 25, area, black, (_, _) => green))
