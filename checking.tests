@@ -1,6 +1,6 @@
-import ./colors { Color, Format }
+import ./colors { Format }
 import ./painting { Painter }
-import ./test/samples { green, lamp, lamp_at, red, sketch }
+import ./test/samples { blue, lamp, lamp_at, magenta, sketch }
 
 const screen_17 = Screen { width: 17, height: 9 }
 const both_stop: List<State> = [:signal(:stop), :signal(:stop)]
@@ -24,7 +24,7 @@ test "an overlay fails the symbol whose essential pixels it touches, and no othe
   screen = Screen { ..screen_17, format: each(Format.all), padding: each(0, 3) }
   (checker, drawn) = two_lamps(screen)
   var frame = copy drawn
-  screen.fill(edit frame, Rect(0, 4, 10, 2), Color(0, 0, 255))
+  screen.fill(edit frame, Rect(0, 4, 10, 2), blue)
   expect checker.check(edit frame, both_stop) == [Alarm { element: 1, reason: :wrong_pixels }]
   expect sketch(screen, frame) == """
     .RRRRRRRR........
@@ -55,7 +55,7 @@ test "a state with no picture is covered, and the symbols after it are still che
   state = each(State.no_data, :signal(:caution), :track(:clear))
   alarms = checker.check(edit frame, [state, :signal(:proceed)])
   expect alarms.map(alarm => alarm.reason) == [:no_picture, :wrong_pixels]
-  expect screen_17.pixel(frame, 1, 0) == Color(255, 0, 255)
+  expect screen_17.pixel(frame, 1, 0) == magenta
 }
 
 test "a frame or a list of states of the wrong size is refused" {

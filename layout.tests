@@ -1,5 +1,4 @@
-import ./pictures { Picture }
-import ./test/samples { field_at, green, lamp, lamp_at, lit, red, squares }
+import ./test/samples { field_at, green, lamp, lamp_at, lit, plain, red, square_font }
 import ./symbol_set { Glyph }
 
 const screen = Screen { width: 24, height: 24 }
@@ -40,24 +39,24 @@ test "a set with lookalike states is refused, even if the layout doesn't use the
 
 test "a font can't share its name with another font or a symbol" {
   name = each("lamp", "squares")
-  fonts = [squares(), squares(name)]
+  fonts = [square_font(), square_font(name)]
   expect Diagram(screen, [lamp()], [], fonts: fonts) fails LayoutError.repeated_font(_)
 }
 
 test "a field has 1 to 32 cells, side by side" {
   wide = Screen { width: 400, height: 12 }
   cells = each(1, 3, 32)
-  expect Diagram(wide, [], [field_at(5, 2, cells)], fonts: [squares()]).placements[0].area
+  expect Diagram(wide, [], [field_at(5, 2, cells)], fonts: [square_font()]).placements[0].area
     == Rect(5, 2, 10 * cells, 10)
 
   wrong = each(0, 33, -1, Int.max_value())
   expect Diagram(wide, [], [field_at(5, 2, wrong)], fonts: [
-    squares(),
+    square_font(),
   ]) fails LayoutError.wrong_cell_count("field")
 }
 
 test "every cell of a field has to be on the screen, and clear of other elements" {
-  fonts = [squares()]
+  fonts = [square_font()]
   expect Diagram(screen, [], [field_at(4, 4, 2), field_at(4, 14, 2)], fonts: fonts) succeeds
   expect Diagram(screen, [], [field_at(5, 4, 2)], fonts: fonts) fails LayoutError.off_screen(
     "field"
@@ -71,8 +70,8 @@ test "every cell of a field has to be on the screen, and clear of other elements
 }
 
 test "a field that's wider than any screen is refused" {
-  glyph = Glyph { character: '0', picture: Picture(2048, 1, (_, _) => red) }
-  font = Font("squares", [glyph], Picture(2048, 1, (_, _) => green))
+  glyph = Glyph { character: '0', picture: plain(2048, 1, red) }
+  font = Font("squares", [glyph], plain(2048, 1, green))
   widest = Screen { width: 65_535, height: 1 }
   expect Diagram(widest, [], [field_at(0, 0, 31)], fonts: [font]) succeeds
   expect Diagram(widest, [], [field_at(0, 0, 32)], fonts: [font]) fails LayoutError.off_screen(
@@ -89,7 +88,7 @@ test "a field has to name a font, and no other element can" {
   ) fails LayoutError.missing_font(_)
 
   element = Element { name: "a", symbol: "squares", x: 0, y: 0 }
-  expect Diagram(screen, [], [element], fonts: [squares()]) fails LayoutError.missing_symbol(_)
+  expect Diagram(screen, [], [element], fonts: [square_font()]) fails LayoutError.missing_symbol(_)
 }
 
 fn layout_message(error: LayoutError) -> Text { "{error}" }

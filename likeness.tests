@@ -1,6 +1,6 @@
 import ./geometry { Extent, Rect }
 import ./test/samples {
-  black, blue, green, lit, red, solid, square, square_glyph, squares, verdict,
+  black, blue, framed, green, lit, plain, red, solid, square, square_glyph, square_font, verdict,
 }
 import ./signaling { Aspect }
 import ./symbol_set { Font, Glyph }
@@ -120,10 +120,7 @@ test "a patch is judged by the measure's contrast, as the screen shows it" {
 
 // A face with one more row of black at the bottom.
 fn taller(face: Face) -> Face {
-  Face {
-    ..face,
-    picture: Picture(8, 9, (x, y) => if y < 8 { face.picture.at(x, y) } else { black }),
-  }
+  Face { ..face, picture: framed(8, 9, Rect(0, 0, 8, 8), black, (x, y) => face.picture.at(x, y)) }
 }
 
 test "one symbol's stop can't be another's proceed with a blank row added" {
@@ -137,7 +134,7 @@ test "one symbol's stop can't be another's proceed with a blank row added" {
 test "a wide margin only makes a difference if it shows against the background" {
   usual = Symbol("usual", [lit(:stop, 30, red), lit(:proceed, 30, green)])
   swapped = Symbol("swapped", [lit(:stop, 30, green), lit(:proceed, 30, red)].map(face => {
-    picture = Picture(16, 8, (x, y) => if x < 8 { black } else { face.picture.at(x - 8, y) })
+    picture = framed(16, 8, Rect(8, 0, 8, 8), black, (x, y) => face.picture.at(x, y))
     Face { ..face, picture }
   }))
 
@@ -147,8 +144,7 @@ test "a wide margin only makes a difference if it shows against the background" 
 
 // A black face that's 16 pixels wide, with an 8 by 8 lamp whose corner is at `left` and `top`.
 fn lamp_face(aspect: Aspect, color: Color, left: Int, top: Int, height: Int = 16) -> Face {
-  lamp = Rect(left, top, 8, 8)
-  picture = Picture(16, height, (x, y) => if lamp.has(x, y) { color } else { black })
+  picture = framed(16, height, Rect(left, top, 8, 8), black, (_, _) => color)
   Face { state: :signal(aspect), picture }
 }
 
@@ -190,20 +186,20 @@ test "two characters have to differ in 16 pixels" {
 }
 
 test "a character can't look like an unused cell" {
-  expect verdict([squares("f", zero: blue)])
+  expect verdict([square_font("f", zero: blue)])
     == `"0" of font f looks too like the unused picture of font f`
 }
 
 test "two fonts may share a picture only if it's for the same character" {
-  expect verdict([squares("a"), squares("b")]) == "accepted"
-  expect verdict([squares("a"), squares("b", green, red)])
+  expect verdict([square_font("a"), square_font("b")]) == "accepted"
+  expect verdict([square_font("a"), square_font("b", green, red)])
     == `"0" of font a looks too like "É" of font b`
 }
 
 test "a character can't look like a symbol's state" {
   lamp = Symbol("lamp", [solid(:stop, red, 6, 6), solid(:caution, Color(255, 255, 0), 6, 6)])
   expect verdict([], [lamp]) == "accepted"
-  expect verdict([squares("f")], [lamp])
+  expect verdict([square_font("f")], [lamp])
     == `signal(stop) of symbol lamp looks too like "0" of font f`
 }
 
@@ -218,7 +214,7 @@ test "neither a character nor an unused cell can look like the unknown pattern" 
 // Only the top half is essential, and in "#" it's the unknown pattern from column `left` on.
 fn half_checkered_font(width: Extent, left: Int) -> Font {
   picture = Picture(width, 8, (x, y) => if y < 4 { unknown_color(left + x, y) } else { black })
-  Font("f", [Glyph { character: '#', picture }], Picture(width, 8, (_, _) => black))
+  Font("f", [Glyph { character: '#', picture }], plain(width, 8, black))
 }
 
 test "no cell of a field's cover can pass for a character" {

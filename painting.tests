@@ -1,11 +1,11 @@
 import ./checking { Checker }
 import ./layout { Element }
 import ./likeness { Distinctness, TooAlike }
-import ./test/samples { black, blue, green, lamp, lamp_at, red, sketch, solid }
+import ./test/samples { black, blue, framed, gray, green, lamp, lamp_at, plain, red, sketch, solid }
 import ./symbol_set { Face, Font, Glyph }
 
 fn two_lamps(screen: Screen) -> Painter {
-  on_blue = Distinctness { background: Color(0, 0, 255) }
+  on_blue = Distinctness { background: blue }
   Painter(Diagram(screen, [lamp()], [lamp_at(0, 0), lamp_at(9, 1)], on_blue))
 }
 
@@ -52,7 +52,6 @@ test "a frame or a list of states of the wrong size is refused" {
   expect frame.all(byte => byte == 0)
 }
 
-const gray = Color(128, 128, 128)
 const on_gray = Distinctness { background: gray }
 const screen_50 = Screen { width: 50, height: 50 }
 
@@ -63,7 +62,7 @@ fn plain_signal() -> Symbol {
 // Its colors are swapped, and only a 17th row of gray tells it from the plain one.
 fn underlined_signal() -> Symbol {
   Symbol("b", [solid(:stop, green, 16, 16), solid(:proceed, red, 16, 16)].map(face => {
-    picture = Picture(16, 17, (x, y) => if y < 16 { face.picture.at(x, y) } else { gray })
+    picture = framed(16, 17, Rect(0, 0, 16, 16), gray, (x, y) => face.picture.at(x, y))
     Face { ..face, picture }
   }))
 }
@@ -113,16 +112,14 @@ test "every pixel around the symbols has the color that the set was judged on" (
   }
 }
 
-fn block(color: Color) -> Picture { Picture(3, 5, (_, _) => color) }
-
 // A field of three cells, in a font of solid blocks.
 fn sketch_field(state: State) -> Text {
   screen = Screen { width: 11, height: 6, format: each(Format.all), padding: each(0, 3) }
   glyphs = [
-    Glyph { character: 'R', picture: block(red) },
-    Glyph { character: 'É', picture: block(green) },
+    Glyph { character: 'R', picture: plain(3, 5, red) },
+    Glyph { character: 'É', picture: plain(3, 5, green) },
   ]
-  fonts = [Font("blocks", glyphs, block(blue))]
+  fonts = [Font("blocks", glyphs, plain(3, 5, blue))]
   layout = [Element.field("N1", "blocks", 1, 1, 3)]
   diagram = Diagram(screen, [], layout, Distinctness { min_pixels: 15 }, fonts)
   var frame = screen.new_frame()

@@ -1,3 +1,5 @@
+import ./test/samples { black }
+
 fn last_pixel_set(format: Format, padding: u16) -> List<u8> {
   screen = Screen { width: 1, height: 2, format, padding }
   var frame = screen.new_frame()
@@ -27,7 +29,7 @@ test "a fill colors just the part of its area that's on the screen" (
   screen.fill(edit frame, area, color)
   for y in 0..5 {
     for x in 0..7 {
-      expected = if area.has(x, y) { format.shown(color) } else { Color(0, 0, 0) }
+      expected = if area.has(x, y) { format.shown(color) } else { black }
       expect screen.pixel(frame, x, y) == expected
     }
   }
@@ -36,6 +38,6 @@ test "a fill colors just the part of its area that's on the screen" (
 test "a fill leaves each row's padding as it was" {
   screen = Screen { width: 1, height: 3, format: :rgb565, padding: 1 }
   var frame: List<u8> = [9, 9, 1, 9, 9, 2, 9, 9, 3]
-  screen.fill(edit frame, screen.area(), Color(0, 0, 0))
+  screen.fill(edit frame, screen.area(), black)
   expect frame == [0, 0, 1, 0, 0, 2, 0, 0, 3]
 }

@@ -1,5 +1,5 @@
 import ./colors { Color }
-import ./test/samples { blue, green, lit, red, square, square_glyph }
+import ./test/samples { blue, green, lit, plain, red, square, square_glyph }
 
 test "a symbol needs two or more states, with one picture each, all of one size" {
   expect Symbol("a", []) fails :too_few_states("a")
@@ -7,7 +7,7 @@ test "a symbol needs two or more states, with one picture each, all of one size"
   expect Symbol("a", [lit(:stop, 9), lit(:stop, 0)]) fails :repeated_state("a", :signal(:stop))
 
   (width, height) = each((8, 9), (9, 8), (4, 16))
-  odd = Face { state: :signal(:proceed), picture: Picture(width, height, (_, _) => red) }
+  odd = Face { state: :signal(:proceed), picture: plain(width, height, red) }
   expect Symbol("a", [lit(:stop, 9), odd]) fails :mixed_sizes("a")
 }
 
@@ -48,7 +48,7 @@ test "a font needs one or more characters, with one picture each, all of one siz
   )
 
   (width, height) = each((10, 9), (9, 10), (5, 20))
-  odd = Picture(width, height, (_, _) => green)
+  odd = plain(width, height, green)
   expect Font("f", [zero], odd) fails :mixed_sizes("f")
   expect Font("f", [zero, Glyph { ..one, picture: odd }], unused) fails :mixed_sizes("f")
 }

@@ -2,6 +2,7 @@
 // in test/.
 
 import ./test/model { all_covered }
+import ./test/samples { screen_200 }
 
 const track_and_signal: List<Element> = [
   Element { name: "T1", symbol: "track", x: 0, y: 32 },
@@ -9,7 +10,7 @@ const track_and_signal: List<Element> = [
 ]
 
 fn drawn_at_proceed() -> (Diagram, List<u8>) {
-  diagram = Diagram(Screen { width: 200, height: 100 }, standard_symbols(), track_and_signal)
+  diagram = Diagram(screen_200, standard_symbols(), track_and_signal)
   var frame = diagram.screen.new_frame()
   Painter(diagram).draw(edit frame, [:track(:clear), :signal(:proceed)])
   (diagram, frame)

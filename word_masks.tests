@@ -1,6 +1,5 @@
 import ./colors { Format }
-import ./test/samples { black, green, red }
-import ./symbol_set { Face }
+import ./test/samples { black, green, red, signal_of }
 
 // Each # is essential. They include the first pixel and the last, and a run longer than a block.
 const shape: List<Text> = [
@@ -16,10 +15,7 @@ fn shaped(is_red: Bool) -> Picture {
 test "flipping one bit of the frame matters exactly when it's a visible bit of an essential pixel" {
   screen = Screen { width: 23, height: 4, format: each(Format.all), padding: each(0, 5) }
   (left, top) = each((0, 0), (1, 0), (3, 1))
-  symbol = Symbol("a", [
-    Face { state: :signal(:stop), picture: shaped(true) },
-    Face { state: :signal(:proceed), picture: shaped(false) },
-  ])
+  symbol = signal_of("a", shaped(true), shaped(false))
 
   var frame = screen.new_frame(), essential_bytes = Set<Int>()
   for y in 0..3 {

@@ -1,20 +1,14 @@
 // Text fields, from setup to the checked frame, as a caller sees them.
 
-import ./samples { black, field_at, squares }
+import ./samples { black, checkered, field_at, magenta, screen_200, square_font, white }
 import ../trackcheck {
-  Alarm, Checker, Color, Coordinate, Diagram, Element, Format, LayoutError, Painter, Rect, Screen,
-  State,
+  Alarm, Checker, Coordinate, Diagram, Element, Format, LayoutError, Painter, Rect, Screen, State,
 }
-
-const magenta = Color(255, 0, 255)
-const white = Color(255, 255, 255)
 
 const signal_area = Rect(0, 0, 48, 16)
 const field_area = Rect(64, 0, 64, 24)
 const track_area = Rect(0, 32, 32, 32)
 const wrong_number: List<Alarm> = [Alarm { element: 1, reason: :wrong_pixels }]
-
-const screen = Screen { width: 200, height: 100 }
 
 // A signal, a field of four cells and a track.
 type Berth { screen: Screen, painter: Painter, checker: Checker }
@@ -27,7 +21,7 @@ fn Berth.new(format: Format = :xrgb8888, field_x: Coordinate = 64, cells: Int = 
   ]
   fonts = [trackcheck.standard_font()]
   diagram =
-    Diagram(Screen { ..screen, format }, trackcheck.standard_symbols(), layout, fonts: fonts)
+    Diagram(Screen { ..screen_200, format }, trackcheck.standard_symbols(), layout, fonts: fonts)
   Berth { screen: diagram.screen, painter: Painter(diagram), checker: Checker(diagram) }
 }
 
@@ -38,19 +32,6 @@ fn with_text(text: Str) -> List<State> { with_field(:text(text)) }
 fn Berth.drawn(self, states: [State]) -> List<u8> {
   var frame = @screen.new_frame()
   @painter.draw(edit frame, states)
-  frame
-}
-
-fn checkered(take frame: List<u8>, areas: [Rect]) -> List<u8> {
-  for area in areas {
-    for y in 0..area.height {
-      for x in 0..area.width {
-        color = if (x % 8 < 4) == (y % 8 < 4) { magenta } else { white }
-        screen.set_pixel(edit frame, area.x + x, area.y + y, color)
-      }
-    }
-  }
-
   frame
 }
 
@@ -77,7 +58,7 @@ test "a stale number gets one alarm, and is wholly covered" {
 test "a dead screen doesn't pass for an empty field" {
   berth = Berth()
   var frame = berth.drawn(with_text(""))
-  screen.fill(edit frame, field_area, black)
+  screen_200.fill(edit frame, field_area, black)
   expect berth.checker.check(edit frame, with_text("")) == wrong_number
 }
 
@@ -125,17 +106,17 @@ test "a field may touch a symbol or the screen's edge, and has 1 to 32 cells" {
 }
 
 test "a caller's font is checked by its essential pixels, and covered from the field's corner" {
-  diagram = Diagram(screen, [], [field_at(0, 64, 3)], fonts: [squares()])
+  diagram = Diagram(screen_200, [], [field_at(0, 64, 3)], fonts: [square_font()])
   (painter, checker) = (Painter(diagram), Checker(diagram))
-  var frame = screen.new_frame()
+  var frame = screen_200.new_frame()
   painter.draw(edit frame, [:text("ÉÉÉ")])
   expect checker.check(edit frame, [:text("ÉÉÉ")]) == []
 
   painter.draw(edit frame, [:text("É0")])
-  screen.set_pixel(edit frame, 10, 64, white)
+  screen_200.set_pixel(edit frame, 10, 64, white)
   expect checker.check(edit frame, [:text("É0")]) == []
 
-  screen.set_pixel(edit frame, 22, 66, white)
+  screen_200.set_pixel(edit frame, 22, 66, white)
   expect checker.check(edit frame, [:text("É0")]) == [Alarm { element: 0, reason: :wrong_pixels }]
-  expect [0, 10, 12].map(x => screen.pixel(frame, x, 64)) == [magenta, magenta, white]
+  expect [0, 10, 12].map(x => screen_200.pixel(frame, x, 64)) == [magenta, magenta, white]
 }

@@ -2,6 +2,7 @@
 
 import random { Rng }
 import ./model
+import ./samples { black, magenta, white }
 import ../trackcheck {
   Aspect, Color, Diagram, Distinctness, Element, Extent, Face, Fault, Font, Format, Glyph,
   Occupancy, Picture, Position, Rect, Screen, State, Symbol, TooAlike,
@@ -9,13 +10,13 @@ import ../trackcheck {
 
 // These include the unknown pattern's colors, and some that only just differ.
 const palette = [
-  Color(0, 0, 0),
+  black,
   Color(0, 0, 1),
   Color(63, 0, 0),
   Color(64, 0, 0),
   Color(0, 200, 90),
-  Color(255, 0, 255),
-  Color(255, 255, 255),
+  magenta,
+  white,
 ]
 
 pub fn random_color(edit rng: Rng) -> Color { palette[rng.below(palette.size)] }

@@ -3,6 +3,7 @@
 import random { Rng }
 import ./generators { random_color, random_font, random_rule, random_symbol }
 import ./model
+import ./samples { blue, framed, gray, signal_of }
 import ../pictures { unknown_color }
 import ../trackcheck {
   Checker, Color, Diagram, Distinctness, Element, Face, Format, Picture, Rect, Screen, State,
@@ -37,9 +38,7 @@ fn symbol_with(edit rng: Rng, state: State, picture: Picture) -> Symbol {
 // What's seen of a picture through a window, which may crop it or take in some background.
 fn seen_through(window: Rect, picture: Picture, background: Color) -> Picture {
   inner = Rect(-window.x, -window.y, picture.width, picture.height)
-  Picture(window.width, window.height, (x, y) => {
-    if inner.has(x, y) { picture.at(x - inner.x, y - inner.y) } else { background }
-  })
+  framed(window.width, window.height, inner, background, (x, y) => picture.at(x, y))
 }
 
 // Adds this many columns and rows of background, shared at random between the two sides.
@@ -110,11 +109,7 @@ test "setup judges near copies that have been moved as the model does" (seed: u6
     symbol_with(edit rng, :signal(:proceed), b),
   ])
 
-  if wider == 0 and taller == 0 {
-    stop = Face { state: :signal(:stop), picture: a }
-    proceed = Face { state: :signal(:proceed), picture: b }
-    set_up_beside_model(format, rule, [Symbol("both", [stop, proceed])])
-  }
+  if wider == 0 and taller == 0 { set_up_beside_model(format, rule, [signal_of("both", a, b)]) }
 }
 
 // These are all faint against gray 128 but the last two, and some clearly differ from each other.
@@ -131,7 +126,7 @@ test "setup finds a near copy anywhere on a faint panel, as the model does" (
 ) {
   set_time_limit(120s)
   var rng = random.new(seed)
-  rule = Distinctness { min_pixels: 1 + rng.below(6), background: Color(128, 128, 128) }
+  rule = Distinctness { min_pixels: 1 + rng.below(6), background: gray }
   choices = 6 + rng.below(3)
   small = Picture(3 + rng.below(4), 4, (_, _) => random_gray(edit rng, choices))
 
@@ -193,15 +188,12 @@ test "setup judges nearly blank states as the model does, and none passes on a b
   // The top row is a housing, which the states share. Below it, proceed is mostly of one color.
   (housing, lamp, stray) = (random_color(edit rng), random_color(edit rng), random_color(edit rng))
   stray_rate = [0.0, 0.03, 0.5][rng.below(3)]
-  stop = Picture(6, 6, (_, y) => if y == 0 { housing } else { Color(0, 0, 255) })
+  stop = Picture(6, 6, (_, y) => if y == 0 { housing } else { blue })
   proceed = Picture(6, 6, (_, y) => {
     if y == 0 { housing } else if rng.chance(stray_rate) { stray } else { lamp }
   })
 
-  symbol = Symbol("a", [
-    Face { state: :signal(:stop), picture: stop },
-    Face { state: :signal(:proceed), picture: proceed },
-  ])
+  symbol = signal_of("a", stop, proceed)
   set_up_beside_model(format, rule, [symbol])
 
   screen = Screen { width: 6, height: 6, format }
