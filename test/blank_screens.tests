@@ -1,8 +1,8 @@
 // States that a dead screen could pass for, as a caller sees them.
 
-import ./samples { black, gray, housed_signal, plain, screen_200, verdict }
+import ./samples { black, gray, housed_signal, plain, screen_200, standard_glyphs, verdict }
 import ../trackcheck {
-  Alarm, Checker, Color, Diagram, Element, Font, Glyph, Painter, Picture, State, Symbol,
+  Alarm, Checker, Color, Diagram, Element, Font, Glyph, Painter, State, Symbol,
 }
 
 const blank = "signal(proceed) of symbol lamp looks too like a blank screen"
@@ -49,15 +49,4 @@ test "a font may have a blank space, or a blank unused picture" {
   )
 
   expect verdict([font], trackcheck.standard_symbols()) == "accepted"
-}
-
-// The ready-made font's characters, and its unused picture.
-fn standard_glyphs() -> (List<Glyph>, Picture) {
-  faces = trackcheck.standard_font().symbol.faces
-  glyphs = faces.filter_map(face => {
-    :character(character) = face.state else return none
-    Glyph { character, picture: face.picture }
-  })
-
-  (glyphs, faces[glyphs.size].picture)
 }

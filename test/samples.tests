@@ -3,6 +3,7 @@
 import ../colors { Color, Format }
 import ../geometry { Coordinate, Extent, Rect }
 import ../layout { Diagram, Element }
+import ../lettering
 import ../likeness { Distinctness }
 import ../pictures { Picture }
 import ../screens { Screen }
@@ -105,19 +106,31 @@ pub fn square_font(name: Str = "squares", zero: Color = red, accented: Color = g
   Font(name, [square_glyph('0', zero), square_glyph('É', accented)], square(blue))
 }
 
+// The ready-made font's characters, and its unused picture.
+pub fn standard_glyphs() -> (List<Glyph>, Picture) {
+  faces = lettering.font().symbol.faces
+  glyphs = faces.filter_map(face => {
+    :character(character) = face.state else return none
+    Glyph { character, picture: face.picture }
+  })
+
+  (glyphs, faces[glyphs.size].picture)
+}
+
 pub fn field_at(x: Coordinate, y: Coordinate, cells: Int) -> Element {
   Element.field("field", "squares", x, y, cells)
 }
 
-// What setup says of these, when no element uses them.
+// What setup says of these: "accepted", or its error.
 pub fn verdict(
   fonts: [Font],
   symbols: [Symbol] = [],
   format: Format = :xrgb8888,
   background: Color = black,
+  layout: [Element] = [],
 ) -> Text {
   screen = Screen { ..screen_200, format }
-  _ = Diagram(screen, symbols, [], Distinctness { background }, fonts) catch e { return "{e}" }
+  _ = Diagram(screen, symbols, layout, Distinctness { background }, fonts) catch e { return "{e}" }
 
   "accepted"
 }
