@@ -7,6 +7,7 @@ part proofs/checking
 
 import ./colors { Color, Format, byte_at }
 import ./covers { Margin, cover_parts }
+import ./essentials { Essentials }
 import ./geometry { Rect }
 import ./layout { CellCount, Diagram, FrameError, check_sizes }
 import ./likeness { differs_from_covers, differs_from_unknown }
@@ -75,10 +76,10 @@ pub fn Checker.new(diagram: Diagram, margin: Margin = 0) -> Checker {
 fn masks_of(screen: Screen, symbol: Symbol) -> List<StateMask> {
   claim are_masks_of(result, screen, symbol)
 
-  essential = symbol.essential_rows(screen.format)
+  essentials = Essentials(symbol, screen.format)
   symbol.faces.map(face => StateMask {
     state_number: face.state.number(),
-    mask: Mask(screen, symbol, essential, face.picture),
+    mask: Mask(screen, essentials, face.picture),
   })
 }
 

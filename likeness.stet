@@ -4,6 +4,7 @@
 part lanes, margins, patches, proofs/likeness, proofs/margins, proofs/patches
 
 import ./colors { Color, Format }
+import ./essentials { Essentials }
 import ./geometry { Extent, Rect }
 import ./pictures { Picture, is_magenta, magenta, unknown_color, unknown_period, white }
 import ./signaling { State }
@@ -55,7 +56,12 @@ pub fn Distinctness.check(self, format: Format, symbols: [Symbol]) fails TooAlik
 
   // Each picture is compared with every other, so it's made ready just once.
   looks = symbols.map(symbol => @looks_by_face(format, symbol))
+  var essentials = List<Essentials>()
   for index, symbol in symbols {
+    invariant essentials.size == index and every done, found in essentials {
+      found.symbol == symbols[done] and found.format == format
+    }
+
     invariant every done in 0..index {
       @separates_from_pattern(format, symbols[done])
         and every other in done..symbols.size { @separates(format, symbols[done], symbols[other]) }
@@ -66,7 +72,8 @@ pub fn Distinctness.check(self, format: Format, symbols: [Symbol]) fails TooAlik
       @check_pair(format, symbol, looks[index], symbols[other], looks[other], other == index)
     }
 
-    @check_against_pattern(format, symbol)
+    essentials.push(Essentials(symbol, format))
+    @check_against_pattern(essentials[index])
   }
 
   prove every a in symbols {
@@ -75,47 +82,48 @@ pub fn Distinctness.check(self, format: Format, symbols: [Symbol]) fails TooAlik
     separation_is_mutual(self, format, a, b)
   }
 
-  for symbol in symbols {
+  for index, symbol in symbols {
     @check_patches(format, symbol)
-    @check_against_blank(format, symbol)
+    @check_against_blank(essentials[index])
   }
 }
 
-fn Distinctness.check_against_blank(self, format: Format, symbol: Symbol) fails TooAlike {
-  claim succeeds == @separates_from_blank(format, symbol)
+fn Distinctness.check_against_blank(self, essentials: Essentials) fails TooAlike {
+  claim succeeds == @separates_from_blank(essentials.format, essentials.symbol)
 
   // A space or an unused cell may be blank.
+  symbol = essentials.symbol
   if symbol.is_font { return }
   for face in symbol.faces {
-    if passes_on(format, symbol, face.picture, never_drawn)
-        or passes_on(format, symbol, face.picture, @background) {
+    if passes_on(essentials, face.picture, never_drawn)
+        or passes_on(essentials, face.picture, @background) {
       fail :blank_screen(SymbolState { symbol: symbol.name, state: face.state })
     }
   }
 }
 
 // Whether the checker would take a place that's all of one color for this picture.
-fn passes_on(format: Format, symbol: Symbol, picture: Picture, color: Color) -> Bool {
-  require picture.width == symbol.width, picture.height == symbol.height
-  claim result == not differs_from_color(format, symbol, picture, color)
+fn passes_on(essentials: Essentials, picture: Picture, color: Color) -> Bool {
+  require essentials.fits(picture)
+  claim result == not differs_from_color(essentials.format, essentials.symbol, picture, color)
 
-  for y in 0..symbol.height {
-    for x in 0..symbol.width {
-      is_same = format.encode(picture.at(x, y)) == format.encode(color)
-      if not is_same and symbol.is_essential(format, x, y) { return false }
+  format = essentials.format
+  for y in 0..picture.height {
+    for x in 0..picture.width {
+      if not essentials.has(x, y) { continue }
+      if format.encode(picture.at(x, y)) != format.encode(color) { return false }
     }
   }
 
   true
 }
 
-fn Distinctness.check_against_pattern(self, format: Format, symbol: Symbol) fails TooAlike {
-  claim succeeds == @separates_from_pattern(format, symbol)
+fn Distinctness.check_against_pattern(self, essentials: Essentials) fails TooAlike {
+  claim succeeds == @separates_from_pattern(essentials.format, essentials.symbol)
 
-  essential = symbol.essential_rows(format)
+  (symbol, format) = (essentials.symbol, essentials.format)
   for face in symbol.faces {
-    if @looks_unknown(format, symbol, essential, face.picture)
-        or @looks_checkered(format, face.picture) {
+    if @looks_unknown(essentials, face.picture) or @looks_checkered(format, face.picture) {
       fail :unknown_pattern(SymbolState { symbol: symbol.name, state: face.state })
     }
   }
@@ -168,26 +176,20 @@ fn Distinctness.check_pair(
 
 // Only essential pixels count here. They're all that the checker reads, so a state that differed
 // from the pattern only elsewhere would pass while it was covered.
-fn Distinctness.looks_unknown(
-  self,
-  format: Format,
-  symbol: Symbol,
-  essential: [List<Bool>],
-  picture: Picture,
-) -> Bool {
-  require picture.width == symbol.width, picture.height == symbol.height
-  proved require symbol.has_essential_rows(format, essential)
+fn Distinctness.looks_unknown(self, essentials: Essentials, picture: Picture) -> Bool {
+  spec symbol = essentials.symbol
+  spec format = essentials.format
+
+  require essentials.fits(picture)
   claim result == not @is_unlike_covers(format, symbol, picture)
   claim result or differs_from_covers(format, symbol, picture)
 
   prove every cell in 0..32 { cell * symbol.width % 8 == cell % 8 * symbol.width % 8 }
 
   // A field has one cover, so its cells get different parts of the pattern, until that repeats.
-  cells = if symbol.is_font { unknown_period } else { 1 }
+  cells = if essentials.symbol.is_font { unknown_period } else { 1 }
   for cell in 0..cells {
-    if @looks_like_cover(format, symbol, essential, picture, cell * symbol.width % unknown_period) {
-      return true
-    }
+    if @looks_like_cover(essentials, picture, cell * picture.width % unknown_period) { return true }
   }
 
   false
@@ -196,30 +198,32 @@ fn Distinctness.looks_unknown(
 // `left` is the column of the pattern at which the picture starts.
 fn Distinctness.looks_like_cover(
   self,
-  format: Format,
-  symbol: Symbol,
-  essential: [List<Bool>],
+  essentials: Essentials,
   picture: Picture,
   left: Int,
 ) -> Bool {
-  require picture.width == symbol.width, picture.height == symbol.height, 0 <= left < unknown_period
-  proved require symbol.has_essential_rows(format, essential)
+  spec symbol = essentials.symbol
+  spec format = essentials.format
+
+  require essentials.fits(picture), 0 <= left < unknown_period
   claim result == (@unlike_unknown(format, symbol, picture, left, symbol.height) < @min_pixels)
   claim result or differs_from_unknown(format, symbol, picture, left)
 
   var differing = 0
-  for y in 0..symbol.height {
+  for y in 0..picture.height {
     invariant differing == @unlike_unknown(format, symbol, picture, left, y)
       and differing < @min_pixels
 
-    for x in 0..symbol.width {
+    for x in 0..picture.width {
       invariant differing
         == @unlike_unknown(format, symbol, picture, left, y)
           + @unlike_unknown_in_row(format, symbol, picture, left, y, x)
       invariant differing < @min_pixels
 
-      if not essential[y][x] { continue }
-      differing += Int(@tells_apart(format, picture.at(x, y), unknown_color(left + x, y)))
+      if not essentials.has(x, y) { continue }
+      differing += Int(
+        @tells_apart(essentials.format, picture.at(x, y), unknown_color(left + x, y))
+      )
       proof count_only_grows(self, format, symbol, picture, left, x + 1, y)
       if differing >= @min_pixels { return false }
     }

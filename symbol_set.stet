@@ -101,20 +101,6 @@ pub fn Symbol.is_essential(self, format: Format, x: Int, y: Int) -> Bool {
   @faces.any(face => format.encode(face.picture.at(x, y)) != first)
 }
 
-// Whether each pixel is essential, in rows. Finding that can take a look at every face, so code
-// that goes through the faces asks once.
-pub fn Symbol.essential_rows(self, format: Format) -> List<List<Bool>> {
-  claim @has_essential_rows(format, result)
-
-  List.filled_by(@height, y => List.filled_by(@width, x => @is_essential(format, x, y)))
-}
-
-pub spec fn Symbol.has_essential_rows(self, format: Format, rows: [List<Bool>]) -> Bool {
-  rows.size == @height and every y, row in rows {
-    row.size == @width and every x in 0..@width { row[x] == @is_essential(format, x, y) }
-  }
-}
-
 spec fn has_one_face_per_state(faces: [Face]) -> Bool {
   every index, face in faces {
     every earlier in 0..index { faces[earlier].state != face.state }

@@ -3,6 +3,7 @@
 part proofs/word_masks
 
 import ./colors { Color, Format, byte_at }
+import ./essentials { Essentials }
 import ./pictures { Picture }
 import ./rules { shows_picture }
 import ./screens { Screen }
@@ -25,19 +26,18 @@ pub spec fn Mask.accepts(self, bytes: [u8]) -> Bool {
   every block in @blocks { block.accepts(bytes) }
 }
 
-pub fn Mask.new(screen: Screen, symbol: Symbol, essential: [List<Bool>], picture: Picture) -> Mask {
-  require picture.width == symbol.width, picture.height == symbol.height
-  proved require symbol.has_essential_rows(screen.format, essential)
+pub fn Mask.new(screen: Screen, essentials: Essentials, picture: Picture) -> Mask {
+  require essentials.format == screen.format, essentials.fits(picture)
 
   // The rows of a wider symbol would run into each other, but no layout can use one.
-  spec fits = symbol.width <= screen.width
+  spec fits = essentials.symbol.width <= screen.width
   claim if fits {
     every bytes: List<u8> {
-      result.accepts(bytes) == shows_picture(screen, bytes, 0, 0, symbol, picture)
+      result.accepts(bytes) == shows_picture(screen, bytes, 0, 0, essentials.symbol, picture)
     }
   }
 
-  format = screen.format
+  (symbol, format) = (essentials.symbol, screen.format)
   var mask = Mask { blocks: [], reach: 0 }
   for y in 0..symbol.height {
     invariant if fits { mask.is_built_up_to(0, y, screen, symbol, picture) }
@@ -45,7 +45,7 @@ pub fn Mask.new(screen: Screen, symbol: Symbol, essential: [List<Bool>], picture
     for x in 0..symbol.width {
       invariant if fits { mask.is_built_up_to(x, y, screen, symbol, picture) }
 
-      if not essential[y][x] { continue }
+      if not essentials.has(x, y) { continue }
       mask.add_pixel(y * screen.stride() + x * format.pixel_bytes, format, picture.at(x, y))
     }
   }

@@ -28,11 +28,11 @@ test "flipping one bit of the frame matters exactly when it's a visible bit of a
     }
   }
 
-  essential = symbol.essential_rows(screen.format)
+  essentials = Essentials(symbol, screen.format)
   origin = screen.offset(left, top)
-  mask = Mask(screen, symbol, essential, shaped(true))
+  mask = Mask(screen, essentials, shaped(true))
   expect mask.matches(frame, origin)
-  expect not Mask(screen, symbol, essential, shaped(false)).matches(frame, origin)
+  expect not Mask(screen, essentials, shaped(false)).matches(frame, origin)
   for at in 0..frame.size {
     for bit in 0..8 {
       frame[at] ^= u8(1) << bit
