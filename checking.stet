@@ -10,7 +10,7 @@ import ./covers { Margin, cover_parts }
 import ./essentials { Essentials }
 import ./geometry { Rect }
 import ./layout { CellCount, Diagram, FrameError, check_sizes }
-import ./likeness { differs_from_covers, differs_from_unknown }
+import ./likeness { essentials_mismatch_cover, essentials_mismatch_cover_at }
 import ./pictures { Picture, unknown_color, unknown_period }
 import ./rules {
   cell_shows, cell_state, characters_of, cover_color, has_face, has_picture, is_area_kept,

@@ -1,7 +1,9 @@
 // Refuses symbol sets in which an operator could take one state for another, for the unknown
 // pattern or for a blank screen.
 
-part lanes, margins, patches, proofs/likeness, proofs/margins, proofs/patches
+part lanes, margins
+part likeness/pattern_essentials, likeness/pattern_whole, likeness/pattern_patches
+part proofs/likeness, proofs/margins, proofs/pattern_patches
 
 import ./colors { Color, Format }
 import ./essentials { Essentials }
@@ -63,7 +65,7 @@ pub fn Distinctness.check(self, format: Format, symbols: [Symbol]) fails TooAlik
     }
 
     invariant every done in 0..index {
-      @separates_from_pattern(format, symbols[done])
+      @separates_essentials_and_whole(format, symbols[done])
         and every other in done..symbols.size { @separates(format, symbols[done], symbols[other]) }
     }
 
@@ -73,7 +75,7 @@ pub fn Distinctness.check(self, format: Format, symbols: [Symbol]) fails TooAlik
     }
 
     essentials.push(Essentials(symbol, format))
-    @check_against_pattern(essentials[index])
+    @check_essentials_and_whole(essentials[index])
   }
 
   prove every a in symbols {
@@ -118,12 +120,13 @@ fn passes_on(essentials: Essentials, picture: Picture, color: Color) -> Bool {
   true
 }
 
-fn Distinctness.check_against_pattern(self, essentials: Essentials) fails TooAlike {
-  claim succeeds == @separates_from_pattern(essentials.format, essentials.symbol)
+fn Distinctness.check_essentials_and_whole(self, essentials: Essentials) fails TooAlike {
+  claim succeeds == @separates_essentials_and_whole(essentials.format, essentials.symbol)
 
   (symbol, format) = (essentials.symbol, essentials.format)
   for face in symbol.faces {
-    if @looks_unknown(essentials, face.picture) or @looks_checkered(format, face.picture) {
+    if @essentials_resemble_cover(essentials, face.picture)
+        or @whole_resembles_pattern(format, face.picture) {
       fail :unknown_pattern(SymbolState { symbol: symbol.name, state: face.state })
     }
   }
@@ -174,100 +177,6 @@ fn Distinctness.check_pair(
   }
 }
 
-// Only essential pixels count here. They're all that the checker reads, so a state that differed
-// from the pattern only elsewhere would pass while it was covered.
-fn Distinctness.looks_unknown(self, essentials: Essentials, picture: Picture) -> Bool {
-  spec symbol = essentials.symbol
-  spec format = essentials.format
-
-  require essentials.fits(picture)
-  claim result == not @is_unlike_covers(format, symbol, picture)
-  claim result or differs_from_covers(format, symbol, picture)
-
-  prove every cell in 0..32 { cell * symbol.width % 8 == cell % 8 * symbol.width % 8 }
-
-  // A field has one cover, so its cells get different parts of the pattern, until that repeats.
-  cells = if essentials.symbol.is_font { unknown_period } else { 1 }
-  for cell in 0..cells {
-    if @looks_like_cover(essentials, picture, cell * picture.width % unknown_period) { return true }
-  }
-
-  false
-}
-
-// `left` is the column of the pattern at which the picture starts.
-fn Distinctness.looks_like_cover(
-  self,
-  essentials: Essentials,
-  picture: Picture,
-  left: Int,
-) -> Bool {
-  spec symbol = essentials.symbol
-  spec format = essentials.format
-
-  require essentials.fits(picture), 0 <= left < unknown_period
-  claim result == (@unlike_unknown(format, symbol, picture, left, symbol.height) < @min_pixels)
-  claim result or differs_from_unknown(format, symbol, picture, left)
-
-  var differing = 0
-  for y in 0..picture.height {
-    invariant differing == @unlike_unknown(format, symbol, picture, left, y)
-      and differing < @min_pixels
-
-    for x in 0..picture.width {
-      invariant differing
-        == @unlike_unknown(format, symbol, picture, left, y)
-          + @unlike_unknown_in_row(format, symbol, picture, left, y, x)
-      invariant differing < @min_pixels
-
-      if not essentials.has(x, y) { continue }
-      differing += Int(
-        @tells_apart(essentials.format, picture.at(x, y), unknown_color(left + x, y))
-      )
-      proof count_only_grows(self, format, symbol, picture, left, x + 1, y)
-      if differing >= @min_pixels { return false }
-    }
-  }
-
-  true
-}
-
-// An operator sees the whole picture, and knows the unknown pattern wherever its squares start.
-fn Distinctness.looks_checkered(self, format: Format, picture: Picture) -> Bool {
-  claim result == not @is_unlike_pattern(format, picture)
-
-  for down in 0..unknown_period {
-    for right in 0..unknown_period {
-      if @looks_like_pattern(format, picture, right, down) { return true }
-    }
-  }
-
-  false
-}
-
-fn Distinctness.looks_like_pattern(
-  self,
-  format: Format,
-  picture: Picture,
-  right: Int,
-  down: Int,
-) -> Bool {
-  require 0 <= right < unknown_period, 0 <= down < unknown_period
-  claim result == (@unlike_pattern(format, picture, right, down, picture.pixels.size) < @min_pixels)
-
-  var differing = 0
-  for at, color in picture.pixels {
-    invariant differing == @unlike_pattern(format, picture, right, down, at)
-    invariant differing < @min_pixels
-
-    (x, y) = (at % picture.width, at / picture.width)
-    differing += Int(@tells_apart(format, color, unknown_color(x + right, y + down)))
-    if differing >= @min_pixels { return false }
-  }
-
-  true
-}
-
 fn Distinctness.tells_apart(self, format: Format, a: Color, b: Color) -> Bool {
   claim result == (format.shown(a).contrast(format.shown(b)) >= @min_contrast)
 
@@ -281,8 +190,8 @@ pub spec fn Distinctness.is_met_by(self, format: Format, symbols: [Symbol]) -> B
   opaque
 
   every symbol in symbols {
-    @separates_from_pattern(format, symbol)
-      and @separates_from_patches(format, symbol)
+    @separates_essentials_and_whole(format, symbol)
+      and @separates_patches(format, symbol)
       and @separates_from_blank(format, symbol)
       and every other in symbols { @separates(format, symbol, other) }
   }
@@ -309,120 +218,18 @@ pub spec fn differs_from_color(
   }
 }
 
-spec fn Distinctness.separates_from_pattern(self, format: Format, symbol: Symbol) -> Bool {
+spec fn Distinctness.separates_essentials_and_whole(self, format: Format, symbol: Symbol) -> Bool {
   every face in symbol.faces {
-    @is_unlike_covers(format, symbol, face.picture)
-      and differs_from_covers(format, symbol, face.picture)
-      and @is_unlike_pattern(format, face.picture)
+    @essentials_are_unlike_cover(format, symbol, face.picture)
+      and essentials_mismatch_cover(format, symbol, face.picture)
+      and @whole_is_unlike_pattern(format, face.picture)
   }
-}
-
-// Enough essential pixels clearly differ from the cover, in whichever cell of a field.
-spec fn Distinctness.is_unlike_covers(
-  self,
-  format: Format,
-  symbol: Symbol,
-  picture: Picture,
-) -> Bool {
-  every cell in 0..if symbol.is_font { 32 } else { 1 } {
-    @unlike_unknown(format, symbol, picture, cell * symbol.width % 8, symbol.height) >= @min_pixels
-  }
-}
-
-// Enough pixels clearly differ from the unknown pattern, wherever its squares start.
-spec fn Distinctness.is_unlike_pattern(self, format: Format, picture: Picture) -> Bool {
-  every down in 0..unknown_period {
-    every right in 0..unknown_period {
-      @unlike_pattern(format, picture, right, down, picture.pixels.size) >= @min_pixels
-    }
-  }
-}
-
-// How many of the first `count` pixels clearly differ from the pattern, if it's shifted this far.
-spec fn Distinctness.unlike_pattern(
-  self,
-  format: Format,
-  picture: Picture,
-  right: Int,
-  down: Int,
-  count: Int,
-) -> Int {
-  require 0 <= right < unknown_period, 0 <= down < unknown_period
-
-  range_list(0, count).count(at => {
-    at < picture.pixels.size
-      and @tells_apart(
-        format,
-        picture.pixels[at],
-        unknown_color(at % picture.width + right, at / picture.width + down),
-      )
-  })
 }
 
 spec fn Distinctness.separates(self, format: Format, first: Symbol, second: Symbol) -> Bool {
   every a in first.faces {
     every b in second.faces {
       a.state == b.state or @differ_everywhere(format, a.picture, b.picture)
-    }
-  }
-}
-
-// How many essential pixels of the first `count` rows clearly differ from the unknown pattern.
-spec fn Distinctness.unlike_unknown(
-  self,
-  format: Format,
-  symbol: Symbol,
-  picture: Picture,
-  left: Int,
-  count: Int,
-) -> Int {
-  require 0 <= left < unknown_period
-
-  range_list(0, count)
-    .sum(y => @unlike_unknown_in_row(format, symbol, picture, left, y, symbol.width))
-}
-
-// The same, for the first `count` pixels of one row.
-spec fn Distinctness.unlike_unknown_in_row(
-  self,
-  format: Format,
-  symbol: Symbol,
-  picture: Picture,
-  left: Int,
-  y: Int,
-  count: Int,
-) -> Int {
-  require 0 <= left < unknown_period
-
-  range_list(0, count).count(x => {
-    0 <= x < min(symbol.width, picture.width)
-      and 0 <= y < min(symbol.height, picture.height)
-      and symbol.is_essential(format, x, y)
-      and @tells_apart(format, picture.at(x, y), unknown_color(left + x, y))
-  })
-}
-
-// The picture differs from its cover, and if it's a font's, in whichever cell of a field it is.
-pub spec fn differs_from_covers(format: Format, symbol: Symbol, picture: Picture) -> Bool {
-  every cell in 0..if symbol.is_font { 32 } else { 1 } {
-    differs_from_unknown(format, symbol, picture, cell * symbol.width % unknown_period)
-  }
-}
-
-// Some essential pixel of the picture is stored differently from the unknown pattern's, from its
-// column `left` on.
-pub spec fn differs_from_unknown(
-  format: Format,
-  symbol: Symbol,
-  picture: Picture,
-  left: Int,
-) -> Bool {
-  require 0 <= left < unknown_period
-
-  picture.width == symbol.width and picture.height == symbol.height and any y in 0..symbol.height {
-    any x in 0..symbol.width {
-      symbol.is_essential(format, x, y)
-        and format.encode(picture.at(x, y)) != format.encode(unknown_color(left + x, y))
     }
   }
 }

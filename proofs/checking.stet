@@ -273,7 +273,7 @@ pub proof fn cover_shows_no_cell(
   prove every face in symbol.faces {
     not shows_picture(screen, frame, area.x + left, area.y, symbol, face.picture)
   } by {
-    prove differs_from_covers(screen.format, symbol, face.picture)
+    prove essentials_mismatch_cover(screen.format, symbol, face.picture)
     cover_shows_no_picture(screen, frame, area, left, symbol, face.picture)
   }
 }
@@ -288,7 +288,7 @@ proof fn cover_shows_no_picture(
 ) {
   require 0 <= left, left + symbol.width <= area.width, symbol.height == area.height
   require is_covered(screen, frame, area)
-  require differs_from_unknown(screen.format, symbol, picture, left % unknown_period)
+  require essentials_mismatch_cover_at(screen.format, symbol, picture, left % unknown_period)
   claim not shows_picture(screen, frame, area.x + left, area.y, symbol, picture)
 
   prove every y in 0..symbol.height {

@@ -13,13 +13,13 @@ proof fn count_only_grows(
   y: Int,
 ) {
   require 0 <= left < unknown_period, 0 <= x <= symbol.width, 0 <= y < symbol.height
-  claim rule.unlike_unknown(format, symbol, picture, left, y)
-      + rule.unlike_unknown_in_row(format, symbol, picture, left, y, x)
-    <= rule.unlike_unknown(format, symbol, picture, left, symbol.height)
+  claim rule.essential_differences(format, symbol, picture, left, y)
+      + rule.essential_differences_in_row(format, symbol, picture, left, y, x)
+    <= rule.essential_differences(format, symbol, picture, left, symbol.height)
 
   range_list_join(0, y + 1, symbol.height)
-  prove rule.unlike_unknown_in_row(format, symbol, picture, left, y, x)
-    <= rule.unlike_unknown_in_row(format, symbol, picture, left, y, symbol.width)
+  prove rule.essential_differences_in_row(format, symbol, picture, left, y, x)
+    <= rule.essential_differences_in_row(format, symbol, picture, left, y, symbol.width)
 }
 
 // In a set that was accepted, any two states of a symbol differ in an essential pixel.

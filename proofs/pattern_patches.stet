@@ -1,9 +1,9 @@
-// What the lanes of `is_unknown_patch` count, and lemmas about patches.
+// What the lanes of `patch_resembles_pattern` count, and lemmas about patches.
 
 part of likeness
 
-// The same as `unlike_in_patch`, from the flags of the patch's first `count` pixels.
-spec fn differing_in_patch(pixels: [Unlike], width: Extent, shift: Int, count: Int) -> Int {
+// The same as `patch_differences`, from the flags of the patch's first `count` pixels.
+spec fn flagged_in_patch(pixels: [Unlike], width: Extent, shift: Int, count: Int) -> Int {
   require 0 <= shift < 64
   claim 0 <= result <= max(count, 0)
 
@@ -33,12 +33,12 @@ proof fn flags_judge_patch(
   require 0 <= left <= picture.width - 8, 0 <= top <= picture.height - 8
 
   spec pixels = unlike[top * picture.width + left..]
-  claim rule.is_distinct_patch(format, picture, left, top)
-    == every shift in 0..64 { differing_in_patch(pixels, picture.width, shift, 64) >= 16 }
+  claim rule.patch_is_unlike_pattern(format, picture, left, top)
+    == every shift in 0..64 { flagged_in_patch(pixels, picture.width, shift, 64) >= 16 }
 
   prove every shift in 0..64 {
-    differing_in_patch(pixels, picture.width, shift, 64)
-      == rule.unlike_in_patch(format, picture, left, top, shift)
+    flagged_in_patch(pixels, picture.width, shift, 64)
+      == rule.patch_differences(format, picture, left, top, shift)
   } by {
     patch_counts_agree(rule, format, picture, unlike, left, top, shift)
   }
@@ -57,12 +57,12 @@ proof fn patch_counts_agree(
   require 0 <= left <= picture.width - 8, 0 <= top <= picture.height - 8, 0 <= shift < 64
 
   spec pixels = unlike[top * picture.width + left..]
-  claim differing_in_patch(pixels, picture.width, shift, 64)
-    == rule.unlike_in_patch(format, picture, left, top, shift)
+  claim flagged_in_patch(pixels, picture.width, shift, 64)
+    == rule.patch_differences(format, picture, left, top, shift)
 
   prove every at in 0..64 {
     is_flagged(pixels, picture.width, shift, at)
-      == rule.is_unlike_at(format, picture, left, top, shift, at)
+      == rule.patch_differs_at(format, picture, left, top, shift, at)
   } by {
     prove pixels.get(at / 8 * picture.width + at % 8)
       == rule.unlike(format, picture.pixels[(top + at / 8) * picture.width + left + at % 8])
@@ -71,7 +71,7 @@ proof fn patch_counts_agree(
   count_same(
     range_list(0, 64),
     at => is_flagged(pixels, picture.width, shift, at),
-    at => rule.is_unlike_at(format, picture, left, top, shift, at),
+    at => rule.patch_differs_at(format, picture, left, top, shift, at),
   )
 }
 
@@ -85,7 +85,7 @@ pub proof fn patch_pixel_differs(
   right: u16,
   down: u16,
 ) {
-  require rule.has_only_distinct_patches(format, picture)
+  require rule.patches_are_unlike_pattern(format, picture)
   require left + 8 <= picture.width, top + 8 <= picture.height
   claim any y in 0..8 {
     any x in 0..8 {
@@ -95,10 +95,10 @@ pub proof fn patch_pixel_differs(
   }
 
   spec shift = down % 8 * 8 + right % 8
-  prove rule.unlike_in_patch(format, picture, left, top, shift) >= 16
-  count_range(range_list(0, 64), at => rule.is_unlike_at(format, picture, left, top, shift, at))
-  spec found =
-    range_list(0, 64).first_where(at => rule.is_unlike_at(format, picture, left, top, shift, at))
+  prove rule.patch_differences(format, picture, left, top, shift) >= 16
+  count_range(range_list(0, 64), at => rule.patch_differs_at(format, picture, left, top, shift, at))
+  spec found = range_list(0, 64)
+    .first_where(at => rule.patch_differs_at(format, picture, left, top, shift, at))
 
   if found is some(at) {
     spec x = at % 8
