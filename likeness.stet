@@ -3,15 +3,16 @@
 //
 // This file has the measure, and the order in which the rules are checked. Each rule has a file in
 // likeness/, with its spec first and then its code:
-// - state_pairs: a picture against the pictures of other states
+// - state_pairs: a picture against those of other states, by way of sliding, marks and lanes
 // - pattern_essentials: its essential pixels against the cover that would lie over them
 // - pattern_whole: all of it against the unknown pattern
 // - pattern_patches: each 8 by 8 patch of it against the unknown pattern
 // - blank_screen: its essential pixels against black, and against the background
 
-part likeness/errors, likeness/state_pairs, likeness/blank_screen, lanes, margins
+part likeness/errors, likeness/state_pairs, likeness/blank_screen
 part likeness/pattern_essentials, likeness/pattern_whole, likeness/pattern_patches
-part proofs/likeness, proofs/margins, proofs/pattern_patches
+part likeness/sliding, likeness/marks, likeness/lanes
+part proofs/likeness, proofs/sliding, proofs/pattern_patches
 
 import ./colors { Color, Format }
 import ./essentials { Essentials }
@@ -67,8 +68,8 @@ spec fn Distinctness.separates_essentials_and_whole(self, format: Format, symbol
 pub fn Distinctness.check(self, format: Format, symbols: [Symbol]) fails TooAlike {
   claim succeeds == @is_met_by(format, symbols)
 
-  // Each picture is compared with every other, so it's made ready just once.
-  looks = symbols.map(symbol => @looks_by_face(format, symbol))
+  // Each picture is compared with every other, so it's prepared just once.
+  prepared = symbols.map(symbol => @prepare_faces(format, symbol))
   var essentials = List<Essentials>()
   for index, symbol in symbols {
     invariant essentials.size == index and every done, found in essentials {
@@ -82,7 +83,7 @@ pub fn Distinctness.check(self, format: Format, symbols: [Symbol]) fails TooAlik
 
     // One symbol's stop mustn't look like another symbol's proceed, any more than like its own.
     for other in index..symbols.size {
-      @check_pair(format, symbol, looks[index], symbols[other], looks[other], other == index)
+      @check_pair(format, symbol, prepared[index], symbols[other], prepared[other], other == index)
     }
 
     essentials.push(Essentials(symbol, format))

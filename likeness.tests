@@ -131,7 +131,7 @@ test "one symbol's stop can't be another's proceed with a blank row added" {
   expect Distinctness {}.check(:rgb888, [usual, swapped]) fails :states(_, _)
 }
 
-test "a wide margin only makes a difference if it shows against the background" {
+test "a wide border only makes a difference if it shows against the background" {
   usual = Symbol("usual", [lit(:stop, 30, red), lit(:proceed, 30, green)])
   swapped = Symbol("swapped", [lit(:stop, 30, green), lit(:proceed, 30, red)].map(face => {
     picture = framed(16, 8, Rect(8, 0, 8, 8), black, (x, y) => face.picture.at(x, y))

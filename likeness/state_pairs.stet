@@ -14,13 +14,13 @@ fn Distinctness.check_pair(
   self,
   format: Format,
   first: Symbol,
-  first_looks: [Look],
+  first_prepared: [Prepared],
   second: Symbol,
-  second_looks: [Look],
+  second_prepared: [Prepared],
   is_one_symbol: Bool,
 ) fails TooAlike {
-  proved require @are_looks_of(format, first_looks, first),
-    @are_looks_of(format, second_looks, second)
+  proved require @are_prepared_from(format, first_prepared, first),
+    @are_prepared_from(format, second_prepared, second)
   proved require if is_one_symbol { first == second }
   claim succeeds == @separates(format, first, second)
 
@@ -37,7 +37,7 @@ fn Distinctness.check_pair(
     for b_index in (if is_one_symbol { a_index + 1 } else { 0 })..second.faces.size {
       b = second.faces[b_index]
       if a.state == b.state { continue }
-      if @look_alike(format, first_looks[a_index], second_looks[b_index]) {
+      if @are_alike(format, first_prepared[a_index], second_prepared[b_index]) {
         fail :states(
           SymbolState { symbol: first.name, state: a.state },
           SymbolState { symbol: second.name, state: b.state },

@@ -2,7 +2,7 @@
 
 part of likeness
 
-// So `looks_like_cover` can stop as soon as it has counted enough.
+// So `essentials_resemble_cover_at` can stop as soon as it has counted enough.
 proof fn count_only_grows(
   rule: Distinctness,
   format: Format,

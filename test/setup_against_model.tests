@@ -42,7 +42,7 @@ fn seen_through(window: Rect, picture: Picture, background: Color) -> Picture {
 }
 
 // Adds this many columns and rows of background, shared at random between the two sides.
-fn with_margins(
+fn with_borders(
   edit rng: Rng,
   picture: Picture,
   columns: Int,
@@ -75,7 +75,7 @@ test "setup refuses just the fonts that the model does" (seed: u64, format: Form
   }
 }
 
-test "setup judges near copies with different margins as the model does" (
+test "setup judges near copies with different borders as the model does" (
   seed: u64,
   format: Format,
 ) {
@@ -85,8 +85,8 @@ test "setup judges near copies with different margins as the model does" (
 
   // Either picture can be the wider one, and either the taller.
   (wider, taller) = (rng.below(7) - 3, rng.below(7) - 3)
-  a = with_margins(edit rng, core, max(wider, 0), max(taller, 0), rule.background)
-  b = with_margins(edit rng, core, max(-wider, 0), max(-taller, 0), rule.background)
+  a = with_borders(edit rng, core, max(wider, 0), max(taller, 0), rule.background)
+  b = with_borders(edit rng, core, max(-wider, 0), max(-taller, 0), rule.background)
   near_b = near_copy(edit rng, rule, b)
   set_up_beside_model(format, rule, [
     symbol_with(edit rng, :signal(:stop), a),
@@ -98,7 +98,7 @@ test "setup judges near copies that have been moved as the model does" (seed: u6
   var rng = random.new(seed)
   rule = Distinctness { ..random_rule(edit rng), background: random_color(edit rng) }
   core = Picture(4 + rng.below(4), 4 + rng.below(4), (_, _) => random_color(edit rng))
-  a = with_margins(edit rng, core, rng.below(7), rng.below(7), rule.background)
+  a = with_borders(edit rng, core, rng.below(7), rng.below(7), rule.background)
 
   // It moves by up to 3 pixels each way, which is one too many, and it may be cut off at an edge.
   (wider, taller) = if rng.chance(0.5) { (0, 0) } else { (rng.below(5) - 2, rng.below(5) - 2) }
@@ -174,7 +174,7 @@ test "setup judges near copies of a patch of the pattern as the model does, what
     }
   })
 
-  picture = with_margins(edit rng, patch, rng.below(4), rng.below(4), random_color(edit rng))
+  picture = with_borders(edit rng, patch, rng.below(4), rng.below(4), random_color(edit rng))
   set_up_beside_model(format, rule, [symbol_with(edit rng, :signal(:proceed), picture)])
 }
 

@@ -3,15 +3,15 @@
 part of likeness
 
 // The order of a's marks doesn't matter, and b's faint ones add nothing.
-proof fn looks_count_the_same(
+proof fn prepared_marks_count_the_same(
   rule: Distinctness,
   format: Format,
-  a: Look,
-  b: Look,
+  a: Prepared,
+  b: Prepared,
   right: Offset,
   down: Offset,
 ) {
-  require rule.is_look_of(format, a, a.picture), rule.is_look_of(format, b, b.picture)
+  require rule.is_prepared_from(format, a, a.picture), rule.is_prepared_from(format, b, b.picture)
   claim rule.differences_at(format, a.picture, a.marks, b.picture, b.bold(), right, down)
     == rule.differences(format, a.picture, b.picture, right, down)
 
@@ -41,14 +41,14 @@ proof fn split_by_boldness(
 proof fn lane_counts_no_more(
   rule: Distinctness,
   format: Format,
-  a: Look,
-  b: Look,
+  a: Prepared,
+  b: Prepared,
   count: Int,
   right: Shift,
   down: Offset,
   lane: Int,
 ) {
-  require rule.is_look_of(format, a, a.picture), rule.is_look_of(format, b, b.picture)
+  require rule.is_prepared_from(format, a, a.picture), rule.is_prepared_from(format, b, b.picture)
   require 0 <= count <= a.marks.size, 0 <= lane < lanes, -65_536 <= right + lane <= 65_536
   claim rule.apart_in_lane(a.marks[..count], b.canvas, right, down, lane)
     <= rule.differences(format, a.picture, b.picture, -(right + lane), -down)
@@ -73,7 +73,7 @@ proof fn lane_counts_no_more(
   prove rule.apart_in_lane(a.marks, b.canvas, right, down, lane)
     == rule.differences_at(format, a.picture, a.marks, b.picture, [], -(right + lane), -down)
 
-  looks_count_the_same(rule, format, a, b, -(right + lane), -down)
+  prepared_marks_count_the_same(rule, format, a, b, -(right + lane), -down)
 }
 
 proof fn run_shows_picture(
