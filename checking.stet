@@ -5,6 +5,7 @@
 
 part proofs/checking
 
+import ./alarms { Alarm, Reason }
 import ./colors { Color, Format, byte_at }
 import ./covers { Margin, cover_parts }
 import ./essentials { Essentials }
@@ -13,20 +14,14 @@ import ./layout { CellCount, Diagram, FrameError, check_sizes }
 import ./likeness { essentials_mismatch_cover, essentials_mismatch_cover_at }
 import ./pictures { Picture, unknown_color, unknown_period }
 import ./rules {
-  cell_shows, cell_state, characters_of, cover_color, has_face, has_picture, is_area_kept,
-  is_covered, is_near, is_padding_kept, is_pixel_kept, is_under_cover, shows_picture, shows_state,
+  cell_shows, cell_state, characters_of, cover_color, covers_just, elements_of, has_face,
+  has_picture, is_area_kept, is_covered, is_near, is_padding_kept, is_pixel_kept, is_under_cover,
+  lists_failures, shows_picture, shows_state,
 }
 import ./screens { Screen }
 import ./signaling { State, numbers_differ }
 import ./symbol_set { Symbol }
 import ./word_masks { Mask }
-
-// `no_picture` means that the element can't show the state that was given. A field can only show a
-// text that fits, and whose characters are all in its font.
-pub type Reason = wrong_pixels | no_picture
-
-// `element` is a position in the layout.
-pub data Alarm { element: Size, reason: Reason }
 
 type StateMask { state_number: Int, mask: Mask }
 
@@ -330,11 +325,11 @@ fn Checker.cover_all(self, edit frame: [u8]) {
 
 fn Checker.cover(self, edit frame: [u8], element: Size) {
   proved require element < @sites.size, frame.size == @screen.frame_size()
-  claim checkers(@screen, @sites[element].area, @covers[element], old frame, frame)
+  claim covers_just_parts(@screen, @sites[element].area, @covers[element], old frame, frame)
 
   (area, parts) = (@sites[element].area, @covers[element])
   for index, part in parts {
-    invariant checkers(@screen, area, parts[..index], old frame, frame)
+    invariant covers_just_parts(@screen, area, parts[..index], old frame, frame)
 
     @cover_part(edit frame, area, part)
   }
@@ -343,14 +338,14 @@ fn Checker.cover(self, edit frame: [u8], element: Size) {
 // The squares start at the corner of `area`, which is the element's, wherever the part is.
 fn Checker.cover_part(self, edit frame: [u8], area: Rect, part: Rect) {
   proved require frame.size == @screen.frame_size(), @screen.area().contains(part)
-  claim checkers_rows(part.height, @screen, area, part, old frame, frame)
+  claim covers_just_rows(part.height, @screen, area, part, old frame, frame)
 
   (origin, stride) = (@screen.offset(part.x, part.y), @screen.stride())
   row_size = part.width * @screen.format.pixel_bytes
   skipped = (part.x - area.x).floor_mod(unknown_period) * @screen.format.pixel_bytes
   for y in 0..part.height {
     // The rows above are covered, and nothing else has been touched.
-    invariant checkers_rows(y, @screen, area, part, old frame, frame)
+    invariant covers_just_rows(y, @screen, area, part, old frame, frame)
 
     // The row is inside the frame. Without this step, the prover doesn't always find that.
     prove origin + y * stride + row_size <= frame.size by {
@@ -361,89 +356,5 @@ fn Checker.cover_part(self, edit frame: [u8], area: Rect, part: Rect) {
     pattern_row = @pattern[(part.y + y - area.y).floor_mod(unknown_period)]
     frame[origin + y * stride..][..row_size].copy_from(pattern_row[skipped..][..row_size])
     proof one_more_row(y, @screen, pattern_row, area, part, old frame, before, frame)
-  }
-}
-
-spec fn elements_of(alarms: [Alarm]) -> List<Int> { alarms.map(alarm => Int(alarm.element)) }
-
-// In `after`, each of these elements is covered. A pixel that's under any of their covers has the
-// squares of the last one, and every other pixel is as it was. So is each row's padding.
-spec fn covers_just(
-  diagram: Diagram,
-  margin: Int,
-  elements: [Int],
-  before: [u8],
-  after: [u8],
-) -> Bool {
-  screen = diagram.screen
-  is_padding_kept(screen, before, after)
-    and (every element in elements {
-      0 <= element < diagram.placements.size
-        and is_covered(screen, after, diagram.placements[element].area)
-    })
-    and (every y in 0..screen.height {
-      every x in 0..screen.width {
-        is_pixel_kept(screen, before, after, x, y)
-          or any element in elements { is_under_cover(diagram, margin, element, x, y) }
-      }
-    })
-    and every index, element in elements {
-      every x: Int, y: Int {
-        if is_under_cover(diagram, margin, element, x, y) {
-          screen.shows(after, x, y, cover_color(diagram.placements[element].area, x, y))
-            or any later in index + 1..elements.size {
-              is_under_cover(diagram, margin, elements[later], x, y)
-            }
-        }
-      }
-    }
-}
-
-// Of the first `count` elements, each one that doesn't show its state has one alarm, in the
-// layout's order, and no other has any.
-spec fn lists_failures(
-  diagram: Diagram,
-  alarms: [Alarm],
-  count: Int,
-  frame: [u8],
-  states: [State],
-) -> Bool {
-  count <= diagram.placements.size
-    and count <= states.size
-    and (every alarm in alarms {
-      alarm.element < count
-        and not shows_state(diagram, frame, alarm.element, states[alarm.element])
-        and (alarm.reason is :wrong_pixels)
-          == has_picture(diagram, alarm.element, states[alarm.element])
-    })
-    and (every element in 0..count {
-      shows_state(diagram, frame, element, states[element])
-        or any alarm in alarms { alarm.element == element }
-    })
-    and every index in 1..alarms.size { alarms[index - 1].element < alarms[index].element }
-}
-
-// `check` and `inspect` both claim `lists_failures`, which has no margin in it, and only one list
-// meets it. So a frame gets the same alarms, whatever the margin.
-pub proof fn alarms_ignore_margin(
-  diagram: Diagram,
-  a: [Alarm],
-  b: [Alarm],
-  count: Int,
-  frame: [u8],
-  states: [State],
-) {
-  require 0 <= count
-  require lists_failures(diagram, a, count, frame, states)
-  require lists_failures(diagram, b, count, frame, states)
-  decreases count
-  claim a == b
-
-  if count > 0 {
-    if shows_state(diagram, frame, count - 1, states[count - 1]) {
-      alarms_ignore_margin(diagram, a, b, count - 1, frame, states)
-    } else {
-      alarms_ignore_margin(diagram, a[..a.size - 1], b[..b.size - 1], count - 1, frame, states)
-    }
   }
 }

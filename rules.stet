@@ -1,7 +1,10 @@
 // What the checker's rules mean in pixels, and what follows from them. Only claims use this, and it
 // knows nothing of masks.
 
+part proofs/rules
+
 import unicode
+import ./alarms { Alarm }
 import ./colors { Color, byte_at }
 import ./geometry { Rect }
 import ./layout { Diagram }
@@ -145,6 +148,65 @@ pub spec fn is_padding_kept(screen: Screen, before: [u8], after: [u8]) -> Bool {
   }
 }
 
+// In `after`, each of these elements is covered. A pixel that's under any of their covers has the
+// squares of the last one, and every other pixel is as it was. So is each row's padding.
+pub spec fn covers_just(
+  diagram: Diagram,
+  margin: Int,
+  elements: [Int],
+  before: [u8],
+  after: [u8],
+) -> Bool {
+  screen = diagram.screen
+  is_padding_kept(screen, before, after)
+    and (every element in elements {
+      0 <= element < diagram.placements.size
+        and is_covered(screen, after, diagram.placements[element].area)
+    })
+    and (every y in 0..screen.height {
+      every x in 0..screen.width {
+        is_pixel_kept(screen, before, after, x, y)
+          or any element in elements { is_under_cover(diagram, margin, element, x, y) }
+      }
+    })
+    and every index, element in elements {
+      every x: Int, y: Int {
+        if is_under_cover(diagram, margin, element, x, y) {
+          screen.shows(after, x, y, cover_color(diagram.placements[element].area, x, y))
+            or any later in index + 1..elements.size {
+              is_under_cover(diagram, margin, elements[later], x, y)
+            }
+        }
+      }
+    }
+}
+
+// Of the first `count` elements, each one that doesn't show its state has one alarm, in the
+// layout's order, and no other has any.
+pub spec fn lists_failures(
+  diagram: Diagram,
+  alarms: [Alarm],
+  count: Int,
+  frame: [u8],
+  states: [State],
+) -> Bool {
+  count <= diagram.placements.size
+    and count <= states.size
+    and (every alarm in alarms {
+      alarm.element < count
+        and not shows_state(diagram, frame, alarm.element, states[alarm.element])
+        and (alarm.reason is :wrong_pixels)
+          == has_picture(diagram, alarm.element, states[alarm.element])
+    })
+    and (every element in 0..count {
+      shows_state(diagram, frame, element, states[element])
+        or any alarm in alarms { alarm.element == element }
+    })
+    and every index in 1..alarms.size { alarms[index - 1].element < alarms[index].element }
+}
+
+pub spec fn elements_of(alarms: [Alarm]) -> List<Int> { alarms.map(alarm => Int(alarm.element)) }
+
 // A symbol that has vanished always fails: it passes for no state where its whole place is black,
 // or is the background. A field may, since a font can have a blank picture.
 pub proof fn blank_shows_no_state(diagram: Diagram, frame: [u8], element: Int, state: State) {
@@ -158,48 +220,6 @@ pub proof fn blank_shows_no_state(diagram: Diagram, frame: [u8], element: Int, s
 
   fill_shows_no_state(diagram, frame, element, state, Color(0, 0, 0))
   fill_shows_no_state(diagram, frame, element, state, diagram.distinctness.background)
-}
-
-proof fn fill_shows_no_state(
-  diagram: Diagram,
-  frame: [u8],
-  element: Int,
-  state: State,
-  color: Color,
-) {
-  require 0 <= element < diagram.placements.size, diagram.placements[element].cells is none
-  require color == Color(0, 0, 0) or color == diagram.distinctness.background
-
-  spec area = diagram.placements[element].area
-  claim if is_filled(diagram.screen, frame, area, color) {
-    not shows_state(diagram, frame, element, state)
-  }
-
-  spec symbol = diagram.symbols[diagram.placements[element].symbol_index]
-  prove not symbol.is_font and area.width == symbol.width and area.height == symbol.height
-  prove every face in symbol.faces {
-    if is_filled(diagram.screen, frame, area, color) {
-      not shows_picture(diagram.screen, frame, area.x, area.y, symbol, face.picture)
-    }
-  } by {
-    prove differs_from_color(diagram.screen.format, symbol, face.picture, color)
-    fill_shows_no_picture(diagram.screen, frame, area, symbol, face.picture, color)
-  }
-}
-
-proof fn fill_shows_no_picture(
-  screen: Screen,
-  frame: [u8],
-  area: Rect,
-  symbol: Symbol,
-  picture: Picture,
-  color: Color,
-) {
-  require area.width == symbol.width,
-    area.height == symbol.height,
-    is_filled(screen, frame, area, color)
-  require differs_from_color(screen.format, symbol, picture, color)
-  claim not shows_picture(screen, frame, area.x, area.y, symbol, picture)
 }
 
 // No picture of a diagram holds an 8 by 8 patch of the unknown pattern, whatever surrounds it. The
@@ -250,43 +270,27 @@ pub proof fn shows_one_state(diagram: Diagram, frame: [u8], element: Int, a: Sta
   }
 }
 
-proof fn texts_differ_in_a_cell(a: Str, b: Str) {
-  require a != b
-  claim any cell in 0..max(characters_of(a).size, characters_of(b).size) {
-    cell_state(a, cell) != cell_state(b, cell)
-  }
-
-  // Each text can be rebuilt from its characters, so different texts have different ones.
-  unicode.utf8_round_trips_text(a)
-  unicode.utf8_round_trips_text(b)
-  prove a.char_list() != b.char_list()
-}
-
-proof fn cell_shows_one_state(
+// `check` and `inspect` both claim `lists_failures`, which has no margin in it, and only one list
+// meets it. So a frame gets the same alarms, whatever the margin.
+pub proof fn alarms_ignore_margin(
   diagram: Diagram,
+  a: [Alarm],
+  b: [Alarm],
+  count: Int,
   frame: [u8],
-  element: Int,
-  cell: Int,
-  a: State,
-  b: State,
+  states: [State],
 ) {
-  require 0 <= element < diagram.placements.size
-  claim if cell_shows(diagram, frame, element, cell, a)
-      and cell_shows(diagram, frame, element, cell, b) {
-    a == b
-  }
+  require 0 <= count
+  require lists_failures(diagram, a, count, frame, states)
+  require lists_failures(diagram, b, count, frame, states)
+  decreases count
+  claim a == b
 
-  spec area = diagram.placements[element].area
-  spec symbol = diagram.symbols[diagram.placements[element].symbol_index]
-  spec left = area.x + cell * symbol.width
-  prove every first in symbol.faces {
-    every second in symbol.faces {
-      if first.state != second.state {
-        not (shows_picture(diagram.screen, frame, left, area.y, symbol, first.picture)
-          and shows_picture(diagram.screen, frame, left, area.y, symbol, second.picture))
-      }
+  if count > 0 {
+    if shows_state(diagram, frame, count - 1, states[count - 1]) {
+      alarms_ignore_margin(diagram, a, b, count - 1, frame, states)
+    } else {
+      alarms_ignore_margin(diagram, a[..a.size - 1], b[..b.size - 1], count - 1, frame, states)
     }
-  } by {
-    differing_pixel_exists(diagram.distinctness, diagram.screen.format, symbol, first, second)
   }
 }

@@ -5,6 +5,7 @@
 
 pub module
 
+import ./alarms
 import ./checking
 import ./colors
 import ./covers
@@ -56,8 +57,8 @@ pub type FrameError = layout.FrameError
 pub type Painter = painting.Painter
 pub type Checker = checking.Checker
 pub type Margin = covers.Margin
-pub type Alarm = checking.Alarm
-pub type Reason = checking.Reason
+pub type Alarm = alarms.Alarm
+pub type Reason = alarms.Reason
 
 pub type SimulatedScreen = simulator.SimulatedScreen
 pub type Fault = simulator.Fault

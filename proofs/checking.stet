@@ -78,7 +78,13 @@ proof fn addresses_rise(screen: Screen, x: Int, y: Int, later_x: Int, later_y: I
 }
 
 // In `after`, the parts have the squares that start at the area's corner, and nothing else changed.
-spec fn checkers(screen: Screen, area: Rect, parts: [Rect], before: [u8], after: [u8]) -> Bool {
+spec fn covers_just_parts(
+  screen: Screen,
+  area: Rect,
+  parts: [Rect],
+  before: [u8],
+  after: [u8],
+) -> Bool {
   is_padding_kept(screen, before, after) and every y in 0..screen.height {
     every x in 0..screen.width {
       if any part in parts { part.has(x, y) } {
@@ -91,7 +97,7 @@ spec fn checkers(screen: Screen, area: Rect, parts: [Rect], before: [u8], after:
 }
 
 // The same, for the first `count` rows of one part.
-spec fn checkers_rows(
+spec fn covers_just_rows(
   count: Int,
   screen: Screen,
   area: Rect,
@@ -128,7 +134,7 @@ proof fn one_more_row(
 
   require 0 <= row < part.height, screen.area().contains(part)
   require is_unknown_row(pattern_row, screen.format, pattern_y, screen.width + unknown_period)
-  require checkers_rows(row, screen, area, part, first, before)
+  require covers_just_rows(row, screen, area, part, first, before)
   require after.size == before.size, 0 <= start, start + size <= after.size
   require every at in 0..after.size {
     after[at]
@@ -139,7 +145,7 @@ proof fn one_more_row(
       }
   }
 
-  claim checkers_rows(row + 1, screen, area, part, first, after)
+  claim covers_just_rows(row + 1, screen, area, part, first, after)
 
   prove every x in 0..part.width {
     screen.shows(after, part.x + x, part.y + row, cover_color(area, part.x + x, part.y + row))
@@ -181,7 +187,13 @@ proof fn one_more_cover(
 ) {
   require 0 <= index < elements.size, 0 <= elements[index] < diagram.placements.size, margin >= 0
   require are_parts_of(parts, diagram, margin, elements[index])
-  require checkers(diagram.screen, diagram.placements[elements[index]].area, parts, before, after)
+  require covers_just_parts(
+    diagram.screen,
+    diagram.placements[elements[index]].area,
+    parts,
+    before,
+    after,
+  )
   require covers_just(diagram, margin, elements[..index], first, before)
   claim covers_just(diagram, margin, elements[..index + 1], first, after)
 }
