@@ -1,4 +1,5 @@
-// Reads a finished frame back, and covers each symbol that doesn't show its current state.
+// Reads a finished frame back, and covers each element that doesn't show its current state. An
+// element is a symbol or a field, and rules.stet says what the claims here mean in pixels.
 //
 // The masks come from the Diagram and never from the painter, so that a mistake in drawing isn't
 // repeated in checking.
@@ -25,7 +26,7 @@ import ./word_masks { Mask }
 
 type StateMask { state_number: Int, mask: Mask }
 
-// Where an element's symbol belongs. `origin` is the byte at which its top left pixel starts,
+// Where an element belongs. `origin` is the byte at which its top left pixel starts,
 // and each cell of a field starts `cell_bytes` after the one before.
 type Site { symbol_index: Size, origin: Size, area: Rect, cells: CellCount?, cell_bytes: Size }
 
@@ -93,7 +94,7 @@ fn unknown_row(screen: Screen, y: Size) -> List<u8> {
 
 // Checks every element, covers those that fail with the unknown pattern, and returns an alarm for
 // each of them, in the layout's order. Call it after all other drawing, just before the frame is
-// shown. With the wrong number of states, it covers every symbol and then fails. A frame of the
+// shown. With the wrong number of states, it covers every element and then fails. A frame of the
 // wrong size is neither checked nor covered, so don't show that one.
 pub fn Checker.check(self, edit frame: [u8], states: [State]) -> List<Alarm> fails FrameError {
   claim never panics
@@ -108,12 +109,12 @@ pub fn Checker.check(self, edit frame: [u8], states: [State]) -> List<Alarm> fai
     frame == old frame
   }
 
-  // With the wrong number of states, every symbol is covered, and no other byte changes.
+  // With the wrong number of states, every element is covered, and no other byte changes.
   claim if fails and frame.size == @diagram.screen.frame_size() {
     covers_just(@diagram, @margin, range_list(0, @diagram.placements.size), old frame, frame)
   }
 
-  // Even a caller who ignores a failure shows no symbol that hasn't been checked.
+  // Even a caller who ignores a failure shows no element that hasn't been checked.
   claim if frame.size == @diagram.screen.frame_size() {
     every element, placed in @diagram.placements {
       is_covered(@diagram.screen, frame, placed.area)
@@ -121,7 +122,7 @@ pub fn Checker.check(self, edit frame: [u8], states: [State]) -> List<Alarm> fai
     }
   }
 
-  // Each symbol that fails is wholly covered, with its margin, and no other byte changes.
+  // Each element that fails is wholly covered, with its margin, and no other byte changes.
   claim if succeeds {
     covers_just(@diagram, @margin, elements_of(result), old frame, frame)
   }
@@ -139,7 +140,7 @@ pub fn Checker.check(self, edit frame: [u8], states: [State]) -> List<Alarm> fai
     }
   }
 
-  // No cover touches any pixel of a symbol that passed, so it still passes.
+  // No cover touches any pixel of an element that passed, so it still passes.
   claim if succeeds {
     every element, state in states {
       if shows_state(@diagram, old frame, element, state) {
@@ -149,34 +150,24 @@ pub fn Checker.check(self, edit frame: [u8], states: [State]) -> List<Alarm> fai
     }
   }
 
-  // And a symbol that's covered passes for no state at all.
+  // And an element that's covered passes for no state at all.
   claim if succeeds {
     every alarm in result {
       every state: State { not shows_state(@diagram, frame, alarm.element, state) }
     }
   }
 
-  // `inspect` is about to refuse these states, and there's no telling which element each is for.
-  if frame.size == @screen.frame_size() and states.size != @sites.size { @cover_all(edit frame) }
+  alarms = @inspect(frame, states) catch e {
+    // There's no telling which element each state is for, so none can pass.
+    if e is :wrong_state_count(_, _) {
+      @cover_each(edit frame, List.filled_by(@sites.size, element => Int(element)))
+    }
 
-  alarms = @inspect(frame, states)
-  spec failed = elements_of(alarms)
-  for index, alarm in alarms {
-    invariant covers_just(@diagram, @margin, failed[..index], old frame, frame)
-
-    spec before = frame
-    @cover(edit frame, alarm.element)
-    proof one_more_cover(
-      @diagram,
-      @margin,
-      failed,
-      index,
-      @covers[alarm.element],
-      old frame,
-      before,
-      frame,
-    )
+    fail e
   }
+
+  failed = alarms.map(alarm => Int(alarm.element))
+  @cover_each(edit frame, failed)
 
   prove every element, state in states {
     if shows_state(@diagram, old frame, element, state) {
@@ -204,6 +195,7 @@ pub fn Checker.inspect(self, frame: [u8], states: [State]) -> List<Alarm> fails 
   claim succeeds
     == (frame.size == @diagram.screen.frame_size() and states.size == @diagram.placements.size)
   claim if succeeds { lists_failures(@diagram, result, states.size, frame, states) }
+  claim (fails :wrong_frame_size(_, _)) == (frame.size != @diagram.screen.frame_size())
 
   check_sizes(@screen, @sites.size, frame, states)
 
@@ -299,22 +291,21 @@ inline fn Checker.cell_failure(
   if wanted.mask.matches(frame, origin) { none } else { :wrong_pixels }
 }
 
-fn Checker.cover_all(self, edit frame: [u8]) {
-  spec all = range_list(0, @sites.size)
-
+fn Checker.cover_each(self, edit frame: [u8], elements: [Int]) {
   proved require frame.size == @screen.frame_size()
-  claim covers_just(@diagram, @margin, all, old frame, frame)
+  proved require every element in elements { 0 <= element < @sites.size }
+  claim covers_just(@diagram, @margin, elements, old frame, frame)
 
-  for element in 0..@sites.size {
-    invariant covers_just(@diagram, @margin, all[..element], old frame, frame)
+  for index, element in elements {
+    invariant covers_just(@diagram, @margin, elements[..index], old frame, frame)
 
     spec before = frame
     @cover(edit frame, element)
     proof one_more_cover(
       @diagram,
       @margin,
-      all,
-      element,
+      elements,
+      index,
       @covers[element],
       old frame,
       before,

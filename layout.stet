@@ -116,7 +116,7 @@ fn place(elements: [Element], screen: Screen, symbols: [Symbol]) -> List<Placeme
   for element in elements {
     placed = place_alone(element, screen, symbols)
 
-    // Covering one of two overlapping symbols would spoil the other after it had passed.
+    // Covering one of two overlapping elements would spoil the other after it had passed.
     if placements.first_where(earlier => earlier.area.overlaps(placed.area)) is some(earlier) {
       fail :overlap(earlier.name, element.name)
     }
@@ -172,6 +172,7 @@ FrameError is Shown {
 pub fn check_sizes(screen: Screen, element_count: Size, frame: [u8], states: [State])
     fails FrameError {
   claim succeeds == (frame.size == screen.frame_size() and states.size == element_count)
+  claim (fails :wrong_frame_size(_, _)) == (frame.size != screen.frame_size())
 
   if frame.size != screen.frame_size() { fail :wrong_frame_size(screen.frame_size(), frame.size) }
   if states.size != element_count { fail :wrong_state_count(element_count, states.size) }
@@ -200,7 +201,7 @@ spec fn have_unique_names(symbols: [Symbol]) -> Bool {
   }
 }
 
-// It has the element's name, position and cells, and the symbol that the element asks for.
+// It has the element's name, position and cells, and the symbol or font that it asks for.
 spec fn Placement.stands_for(self, element: Element, symbols: [Symbol]) -> Bool {
   @name == element.name
     and @area.x == element.x
@@ -210,7 +211,8 @@ spec fn Placement.stands_for(self, element: Element, symbols: [Symbol]) -> Bool 
     and symbols[@symbol_index].name == element.symbol
 }
 
-// Each element's symbol is in the set, would be wholly on the screen, and would overlap no other.
+// Each element's symbol or font is in the set, and it would be wholly on the screen, and overlap no
+// other.
 spec fn can_place(elements: [Element], screen: Screen, symbols: [Symbol]) -> Bool {
   every index, element in elements {
     area_of(element, symbols) is some(area)

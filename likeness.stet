@@ -26,7 +26,7 @@ pub type Contrast = Int where 1 <= it <= 255
 
 // Two pictures are distinct if at least `min_pixels` of their pixels differ by at least
 // `min_contrast` in red, green or blue. Neither can be 0, so equal pictures are always refused.
-// `background` is the color around the symbols. Setup judges them on it, and the painter draws it.
+// `background` is the color around the elements. Setup judges them on it, and the painter draws it.
 pub data Distinctness {
   min_pixels: PixelCount = 16,
   min_contrast: Contrast = 64,

@@ -40,8 +40,8 @@ const square_size = 4
 // The unknown pattern repeats after this many rows or columns.
 pub const unknown_period = 2 * square_size
 
-// The pattern that covers a failed symbol is a checkerboard of magenta and white. x and y count
-// from the symbol's corner, so the pattern that setup compares with its states is the one that's
+// The pattern that covers a failed element is a checkerboard of magenta and white. x and y count
+// from the element's corner, so the pattern that setup compares with its states is the one that's
 // drawn.
 pub fn unknown_color(x: Int, y: Int) -> Color {
   claim if x >= 0 and y >= 0 {

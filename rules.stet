@@ -71,7 +71,8 @@ pub spec fn has_face(diagram: Diagram, element: Int, state: State) -> Bool {
   }
 }
 
-// Every essential pixel is the picture's, for a symbol whose corner is at `left` and `top`.
+// Every essential pixel is the picture's, for a symbol or a cell whose corner is at `left` and
+// `top`.
 pub spec fn shows_picture(
   screen: Screen,
   frame: [u8],

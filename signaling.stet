@@ -8,7 +8,7 @@ pub type Position = normal | reversed | undetected
 pub type Aspect = stop | caution | preliminary_caution | proceed
 
 // `no_data` is for an element that hasn't reported. It's shown by the unknown pattern, like any
-// state that the element's symbol has no picture for.
+// state that the element has no picture for.
 pub type State =
   | track(Occupancy)
   | switch(Position, Occupancy)

@@ -1,4 +1,5 @@
-// Compares a symbol's essential pixels with a frame, several words at a time.
+// Compares a symbol's essential pixels with a frame, several words at a time. Each cell of a field
+// counts as a symbol here.
 
 part proofs/word_masks
 
