@@ -1,6 +1,6 @@
 // The shape of a cover: an element, and a margin that goes around any other element in its way.
 
-import ./geometry { Rect }
+import ./geometry { Rect, max_extent }
 import ./layout { Diagram }
 import ./rules { is_under_cover }
 
@@ -42,7 +42,7 @@ pub fn cover_parts(diagram: Diagram, margin: Margin, element: Size) -> List<Rect
 }
 
 fn cut_out(hole: Rect, parts: [Rect]) -> List<Rect> {
-  proved require every part in parts { part.right() <= 65_535 and part.bottom() <= 65_535 }
+  proved require every part in parts { part.right() <= max_extent and part.bottom() <= max_extent }
   claim every piece in result {
     any part in parts { part.contains(piece) }
   }

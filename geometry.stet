@@ -1,8 +1,10 @@
 // Rectangles of pixels. x grows to the right, and y grows downward.
 
 // Display modes give their sizes in 16 bits.
-pub type Extent = Int where 1 <= it <= 65_535
-pub type Coordinate = Int where -65_535 <= it <= 65_535
+pub const max_extent = 65_535
+
+pub type Extent = Int where 1 <= it <= max_extent
+pub type Coordinate = Int where -max_extent <= it <= max_extent
 
 pub data Rect { x: Coordinate, y: Coordinate, width: Extent, height: Extent }
 
@@ -56,7 +58,7 @@ pub fn Rect.intersection(self, other: Rect) -> Rect? {
 
 // What's left when a hole is cut out: the parts above it, to its left, to its right and below it.
 pub fn Rect.without(self, hole: Rect) -> List<Rect> {
-  require @right() <= 65_535, @bottom() <= 65_535
+  require @right() <= max_extent, @bottom() <= max_extent
   claim every part in result { @contains(part) }
   claim every x: Int, y: Int {
     (any part in result { part.has(x, y) }) == (@has(x, y) and not hole.has(x, y))

@@ -223,6 +223,7 @@ spec fn can_place(elements: [Element], screen: Screen, symbols: [Symbol]) -> Boo
   }
 }
 
+// It spells out 32 and 65,535, as a check on `max_cells` and `max_extent`.
 spec fn area_of(element: Element, symbols: [Symbol]) -> Rect? {
   index = try symbols.find_where(symbol => {
     symbol.name == element.symbol and symbol.is_font == (element.cells is not none)

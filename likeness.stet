@@ -16,7 +16,7 @@ part proofs/likeness, proofs/sliding, proofs/pattern_patches
 
 import ./colors { Color, Format }
 import ./essentials { Essentials }
-import ./geometry { Extent, Rect }
+import ./geometry { Extent, Rect, max_extent }
 import ./pictures { Picture, is_magenta, magenta, unknown_color, unknown_period, white }
 import ./signaling { State }
 import ./symbol_set { Face, Symbol }

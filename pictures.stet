@@ -44,6 +44,7 @@ pub const unknown_period = 2 * square_size
 // from the element's corner, so the pattern that setup compares with its states is the one that's
 // drawn.
 pub fn unknown_color(x: Int, y: Int) -> Color {
+  // This spells out the colors and the sizes, as a check on the constants.
   claim if x >= 0 and y >= 0 {
     result == Color(255, if (x % 8 < 4) == (y % 8 < 4) { 0 } else { 255 }, 255)
   }

@@ -1,5 +1,6 @@
 // What the checker's rules mean in pixels, and what follows from them. Only claims use this, and it
-// knows nothing of masks.
+// knows nothing of masks. It spells out the 8 of the unknown pattern, as a check on
+// `unknown_period` and `patch_side`.
 
 part proofs/rules
 

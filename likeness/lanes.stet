@@ -6,7 +6,7 @@ part of likeness
 const lanes = 8
 
 // The first lane's offset, when the last lane's can be any Offset.
-type Shift = Int where -65_536 - lanes < it <= 65_536
+type Shift = Int where -max_offset - lanes < it <= max_offset
 
 // A color as the screen shows it, with 10 bits for each channel, so that one subtraction compares
 // all three.
@@ -36,7 +36,7 @@ inline fn Canvas.run_at(self, x: Int, y: Int) -> [Spread] {
 }
 
 // Whether enough of these marks clearly differ from `other`, if they're moved `down`, and
-// `right` or any of the next 7 shifts to the right.
+// `right` plus each lane's number.
 simd fn Distinctness.differ_in_all_lanes(
   self,
   marks: [Mark],

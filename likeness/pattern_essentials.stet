@@ -3,7 +3,8 @@
 
 part of likeness
 
-// Enough essential pixels clearly differ from the cover, in whichever cell of a field.
+// Enough essential pixels clearly differ from the cover, in whichever cell of a field. The specs
+// here spell out 32 and 8, as a check on `max_cells` and `unknown_period`.
 spec fn Distinctness.essentials_are_unlike_cover(
   self,
   format: Format,

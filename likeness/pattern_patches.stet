@@ -8,6 +8,7 @@ spec fn Distinctness.separates_patches(self, format: Format, symbol: Symbol) -> 
 }
 
 // In each 8 by 8 patch, 16 pixels clearly differ from the pattern, wherever its squares start.
+// This and the specs under it spell their numbers out, as a check on the constants that follow.
 spec fn Distinctness.patches_are_unlike_pattern(self, format: Format, picture: Picture) -> Bool {
   every top in 0..=picture.height - 8 {
     every left in 0..=picture.width - 8 { @patch_is_unlike_pattern(format, picture, left, top) }
@@ -108,32 +109,39 @@ fn Distinctness.unlike(self, format: Format, color: Color) -> Unlike {
 // `pixels` starts at the patch's corner. Every shift of the pattern is counted at once.
 simd fn patch_resembles_pattern(pixels: [Unlike], width: Extent) -> Bool {
   require pixels.size >= (patch_side - 1) * width + patch_side
+
+  // This spells its numbers out, as a check on the constants.
   claim result == any shift in 0..64 { flagged_in_patch(pixels, width, shift, 64) < 16 }
 
   var differing = [u8(0); patch_pixels]
   for y in 0..patch_side {
-    invariant every shift in 0..64 {
-      differing[shift] == flagged_in_patch(pixels, width, shift, 8 * y)
+    invariant every shift in 0..patch_pixels {
+      differing[shift] == flagged_in_patch(pixels, width, shift, patch_side * y)
     }
 
-    invariant any shift in 0..64 { differing[shift] < 16 }
+    invariant any shift in 0..patch_pixels { differing[shift] < min_patch_pixels }
 
     for x in 0..patch_side {
-      invariant every shift in 0..64 {
-        differing[shift] == flagged_in_patch(pixels, width, shift, 8 * y + x)
+      invariant every shift in 0..patch_pixels {
+        differing[shift] == flagged_in_patch(pixels, width, shift, patch_side * y + x)
       }
 
       unlike = pixels[y * width + x]
-      prove every shift in 0..64 {
-        flagged_in_patch(pixels, width, shift, 8 * y + x + 1)
-          == flagged_in_patch(pixels, width, shift, 8 * y + x) + Int(
-            if is_magenta(x + shift % 8, y + shift / 8) { unlike.magenta } else { unlike.white }
+      prove every shift in 0..patch_pixels {
+        flagged_in_patch(pixels, width, shift, patch_side * y + x + 1)
+          == flagged_in_patch(pixels, width, shift, patch_side * y + x) + Int(
+            if is_magenta(x + shift % patch_side, y + shift / patch_side) {
+              unlike.magenta
+            } else {
+              unlike.white
+            }
           )
       }
 
       for shift in 0..patch_pixels {
-        invariant every other in 0..64 {
-          differing[other] == flagged_in_patch(pixels, width, other, 8 * y + x + Int(other < shift))
+        invariant every other in 0..patch_pixels {
+          differing[other]
+            == flagged_in_patch(pixels, width, other, patch_side * y + x + Int(other < shift))
         }
 
         is_over_magenta = is_magenta(x + shift % patch_side, y + shift / patch_side)

@@ -11,7 +11,9 @@ part of likeness
 const max_shift = 2
 
 // The smallest picture can lie past the far edge of the largest, which a Coordinate can't reach.
-type Offset = Int where -65_536 <= it <= 65_536
+const max_offset = max_extent - 1 + max_shift
+
+type Offset = Int where -max_offset <= it <= max_offset
 
 // How many pixels clearly differ, with b's corner this far from a's.
 spec fn Distinctness.differences(
@@ -50,7 +52,7 @@ spec fn Distinctness.differences_at(
 }
 
 // Enough pixels clearly differ wherever one picture lies within the other, or up to 2 pixels from
-// there.
+// there. This and `differ_along_row` spell out the 2, as a check on `max_shift`.
 spec fn Distinctness.differ_everywhere(self, format: Format, a: Picture, b: Picture) -> Bool {
   opaque
 
@@ -98,7 +100,7 @@ fn Distinctness.search_shifts(self, format: Format, a: Prepared, b: Prepared) ->
   end = max(columns, 0) + max_shift + 1
   for down in min(rows, 0) - max_shift..max(rows, 0) + max_shift + 1 {
     for first in min(columns, 0) - max_shift..end by lanes {
-      invariant every right in min(columns, 0) - 2..min(first, end) {
+      invariant every right in min(columns, 0) - max_shift..min(first, end) {
         @differences(format, a.picture, b.picture, right, down) >= @min_pixels
       }
 
@@ -132,13 +134,13 @@ fn Distinctness.rules_out_shifts(
 ) -> Bool {
   proved require @is_prepared_from(format, a, a.picture), @is_prepared_from(format, b, b.picture)
   claim if result {
-    every right in first..min(first + lanes, 65_537) {
+    every right in first..min(first + lanes, max_offset + 1) {
       @differences(format, a.picture, b.picture, right, down) >= @min_pixels
     }
   }
 
   last = first + lanes - 1
-  prove every right in first..min(first + lanes, 65_537) {
+  prove every right in first..min(first + lanes, max_offset + 1) {
     @apart_in_lane(b.bold(), a.canvas, first, down, right - first)
         <= @differences(format, a.picture, b.picture, right, down)
       and @apart_in_lane(a.marks, b.canvas, -last, -down, last - right)

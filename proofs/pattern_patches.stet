@@ -1,4 +1,5 @@
-// What the lanes of `patch_resembles_pattern` count, and lemmas about patches.
+// What the lanes of `patch_resembles_pattern` count, and lemmas about patches. They spell
+// their numbers out, as the rule's spec does, to be a check on the code's constants.
 
 part of likeness
 

@@ -49,7 +49,7 @@ proof fn lane_counts_no_more(
   lane: Int,
 ) {
   require rule.is_prepared_from(format, a, a.picture), rule.is_prepared_from(format, b, b.picture)
-  require 0 <= count <= a.marks.size, 0 <= lane < lanes, -65_536 <= right + lane <= 65_536
+  require 0 <= count <= a.marks.size, 0 <= lane < lanes, -max_offset <= right + lane <= max_offset
   claim rule.apart_in_lane(a.marks[..count], b.canvas, right, down, lane)
     <= rule.differences(format, a.picture, b.picture, -(right + lane), -down)
 
