@@ -295,6 +295,7 @@ fn Checker.cover_each(self, edit frame: [u8], elements: [Int]) {
   proved require frame.size == @screen.frame_size()
   proved require every element in elements { 0 <= element < @sites.size }
   claim covers_just(@diagram, @margin, elements, old frame, frame)
+  claim if elements.is_empty() { frame == old frame }
 
   for index, element in elements {
     invariant covers_just(@diagram, @margin, elements[..index], old frame, frame)

@@ -34,7 +34,5 @@ pub inline fn Essentials.has(self, x: Int, y: Int) -> Bool {
 
 // Whether a picture has the symbol's size, as each of its faces does.
 pub fn Essentials.fits(self, picture: Picture) -> Bool {
-  claim result == (picture.width == @symbol.width and picture.height == @symbol.height)
-
   picture.width == @symbol.width and picture.height == @symbol.height
 }

@@ -91,14 +91,23 @@ pub fn Symbol.flipped(self, name: Str) -> Symbol {
 // A pixel is essential if the screen shows it differently in any two of the symbol's states.
 pub fn Symbol.is_essential(self, format: Format, x: Int, y: Int) -> Bool {
   require 0 <= x < @width, 0 <= y < @height
-  claim result == any a in @faces {
+  claim result == @faces_differ_at(format, x, y)
+
+  first = format.encode(@faces[0].picture.at(x, y))
+  @faces.any(face => format.encode(face.picture.at(x, y)) != first)
+}
+
+// What `is_essential` means. A spec has to use this one inside a `count` or a `sum`, where the
+// prover can't show that `is_essential` returns, and would have every claim about a Diagram assume
+// it.
+pub spec fn Symbol.faces_differ_at(self, format: Format, x: Int, y: Int) -> Bool {
+  require 0 <= x < @width, 0 <= y < @height
+
+  any a in @faces {
     any b in @faces {
       format.encode(a.picture.at(x, y)) != format.encode(b.picture.at(x, y))
     }
   }
-
-  first = format.encode(@faces[0].picture.at(x, y))
-  @faces.any(face => format.encode(face.picture.at(x, y)) != first)
 }
 
 spec fn has_one_face_per_state(faces: [Face]) -> Bool {

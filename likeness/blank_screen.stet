@@ -49,6 +49,11 @@ fn passes_on(essentials: Essentials, picture: Picture, color: Color) -> Bool {
   format = essentials.format
   for y in 0..picture.height {
     for x in 0..picture.width {
+      invariant every done in 0..x {
+        not essentials.symbol.is_essential(format, done, y)
+          or format.encode(picture.at(done, y)) == format.encode(color)
+      }
+
       if not essentials.has(x, y) { continue }
       if format.encode(picture.at(x, y)) != format.encode(color) { return false }
     }

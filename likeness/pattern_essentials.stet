@@ -48,7 +48,7 @@ spec fn Distinctness.essential_differences_in_row(
   range_list(0, count).count(x => {
     0 <= x < min(symbol.width, picture.width)
       and 0 <= y < min(symbol.height, picture.height)
-      and symbol.is_essential(format, x, y)
+      and symbol.faces_differ_at(format, x, y)
       and @tells_apart(format, picture.at(x, y), unknown_color(left + x, y))
   })
 }
@@ -87,11 +87,13 @@ fn Distinctness.essentials_resemble_cover(self, essentials: Essentials, picture:
   claim result == not @essentials_are_unlike_cover(format, symbol, picture)
   claim result or essentials_mismatch_cover(format, symbol, picture)
 
-  prove every cell in 0..32 { cell * symbol.width % 8 == cell % 8 * symbol.width % 8 }
+  proof cells_repeat(self, format, symbol, picture)
 
   // A field has one cover, so its cells get different parts of the pattern, until that repeats.
   cells = if essentials.symbol.is_font { unknown_period } else { 1 }
   for cell in 0..cells {
+    invariant every done in 0..cell { @is_unlike_cover_in_cell(format, symbol, picture, done) }
+
     if @essentials_resemble_cover_at(essentials, picture, cell * picture.width % unknown_period) {
       return true
     }

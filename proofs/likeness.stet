@@ -2,6 +2,32 @@
 
 part of likeness
 
+// What `essentials_resemble_cover` has found out about a cell that it has passed.
+spec fn Distinctness.is_unlike_cover_in_cell(
+  self,
+  format: Format,
+  symbol: Symbol,
+  picture: Picture,
+  cell: Size,
+) -> Bool {
+  left = cell * symbol.width % 8
+  @essential_differences(format, symbol, picture, left, symbol.height) >= @min_pixels
+    and essentials_mismatch_cover_at(format, symbol, picture, left)
+}
+
+// Each later cell gets the same part of the pattern as one of the first 8.
+proof fn cells_repeat(rule: Distinctness, format: Format, symbol: Symbol, picture: Picture) {
+  claim if every cell in 0..8 { rule.is_unlike_cover_in_cell(format, symbol, picture, cell) } {
+    rule.essentials_are_unlike_cover(format, symbol, picture)
+      and essentials_mismatch_cover(format, symbol, picture)
+  } by {
+    prove every cell in 0..32 { rule.is_unlike_cover_in_cell(format, symbol, picture, cell) } by {
+      prove cell * symbol.width % 8 == cell % 8 * symbol.width % 8
+      prove rule.is_unlike_cover_in_cell(format, symbol, picture, cell % 8)
+    }
+  }
+}
+
 // So `essentials_resemble_cover_at` can stop as soon as it has counted enough.
 proof fn count_only_grows(
   rule: Distinctness,
