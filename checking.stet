@@ -298,6 +298,7 @@ fn Checker.cover_each(self, edit frame: [u8], elements: [Int]) {
   claim if elements.is_empty() { frame == old frame }
 
   for index, element in elements {
+    // The elements before this one are covered, and nothing else has been touched.
     invariant covers_just(@diagram, @margin, elements[..index], old frame, frame)
 
     spec before = frame

@@ -21,10 +21,7 @@ proof fn cells_repeat(rule: Distinctness, format: Format, symbol: Symbol, pictur
     rule.essentials_are_unlike_cover(format, symbol, picture)
       and essentials_mismatch_cover(format, symbol, picture)
   } by {
-    prove every cell in 0..32 { rule.is_unlike_cover_in_cell(format, symbol, picture, cell) } by {
-      prove cell * symbol.width % 8 == cell % 8 * symbol.width % 8
-      prove rule.is_unlike_cover_in_cell(format, symbol, picture, cell % 8)
-    }
+    prove every cell in 0..32 { rule.is_unlike_cover_in_cell(format, symbol, picture, cell) }
   }
 }
 

@@ -18,13 +18,11 @@ proof fn fill_shows_no_state(
   }
 
   spec symbol = diagram.symbols[diagram.placements[element].symbol_index]
-  prove not symbol.is_font and area.width == symbol.width and area.height == symbol.height
   prove every face in symbol.faces {
     if is_filled(diagram.screen, frame, area, color) {
       not shows_picture(diagram.screen, frame, area.x, area.y, symbol, face.picture)
     }
   } by {
-    prove differs_from_color(diagram.screen.format, symbol, face.picture, color)
     fill_shows_no_picture(diagram.screen, frame, area, symbol, face.picture, color)
   }
 }
