@@ -19,14 +19,13 @@ An element is a symbol or a text field. In rules 5 and 6, each of a font's chara
 ## Other rules
 - An essential pixel has to match exactly, so dimming or dithering before the check fails it. The unused byte of xrgb8888 and a row's padding are ignored.
 - Only pixels are judged. A stale or shifted symbol whose essential pixels happen to be right passes.
-- A state that an element's symbol has no picture for, as `no_data` usually is, is drawn as unknown and raises a `no_picture` alarm, whatever the element's pixels are.
+- A state that a symbol has no picture for, as `no_data` usually is, is drawn as unknown. A `no_picture` alarm is raised whatever the element's pixels are.
 - An alarm isn't latched. An element passes again on the first frame in which it's right.
 - With the wrong number of states, `draw` fails and changes nothing. If the frame's size is wrong too, that's the error that `draw` and `check` give.
 - A symbol is an opaque rectangle, and its cover fills all of it, including any overlay there.
 - Elements' names needn't be unique.
 - A field that names a symbol is refused as missing its font, and any other element that names a font as missing its symbol.
-- States are compared for likeness even if the layout doesn't use them.
-- A state whose essential pixels are partly black and partly the background is accepted.
+- A symbol's state whose essential pixels are partly black and partly the background is accepted.
 - The pixels that tell a patch from the unknown pattern needn't be essential. A picture that's under 8 pixels wide or high has no patch.
-- A setup that breaks several rules gets one error. A patch of the pattern or a blank state is only reported if no other likeness is found.
+- A setup that breaks several rules gets one error. A repeated name comes first, then a likeness, and then the first element in the layout that's at fault. A patch of the pattern or a blank state is only reported if no other likeness is found.
 - Widths and heights go up to 65,535, as a display mode's do. Coordinates go that far either side of 0, and a row's padding up to that many bytes.
